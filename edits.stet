@@ -1,0 +1,27 @@
+// The answer that the package gives: what was taken out of a text, and what was put in.
+
+import ./field { BadSpan, Span }
+
+// What the person most likely did.
+pub type Label =
+  // The text changed in a way that the selections don't explain, as it does on an undo.
+  | other
+
+// To apply an edit, delete `removed` from the old text, and then insert `inserted` at `at`.
+// Positions count UTF-8 bytes.
+pub data Edit { label: Label, removed: Span, at: Int, inserted: Text }
+
+// Returns the text after the edit. It fails if the edit's positions don't fit this text.
+pub fn Edit.apply(self, text: Str) -> Text fails BadSpan {
+  if not @removed.is_in(text) { fail BadSpan { span: @removed } }
+  var edited = without(text, @removed)
+  if not edited.is_boundary(@at) { fail BadSpan { span: Span.caret(@at) } }
+  edited.insert(@at, @inserted)
+  edited
+}
+
+internal fn without(text: Str, span: Span) -> Text {
+  require span.is_in(text)
+
+  text[..span.start] + text[span.end..]
+}

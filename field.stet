@@ -1,0 +1,40 @@
+// What a platform reports about a text field at one moment.
+
+// A stretch of text, from `start` up to but not including `end`. An empty one is a caret.
+pub data Span { start: Int, end: Int }
+
+pub fn Span.new(start: Int, end: Int) -> Span { Span { start, end } }
+
+pub fn Span.caret(at: Int) -> Span { Span { start: at, end: at } }
+
+pub fn Span.is_empty(self) -> Bool { @start == @end }
+
+internal fn Span.is_in(self, text: Str) -> Bool {
+  0 <= @start <= @end <= text.size and text.is_boundary(@start) and text.is_boundary(@end)
+}
+
+// A span reached outside its text, or one of its ends was in the middle of a code point.
+pub data BadSpan { span: Span }
+
+BadSpan is Shown {
+  fn text(self) -> Text {
+    "{@span.start}..{@span.end} is outside the text, or ends in the middle of a code point"
+  }
+}
+
+// A field's text and selection. Positions count UTF-8 bytes.
+pub type Field { pub readonly text: Text, pub readonly selection: Span } where selection.is_in(text)
+
+// The selection's ends may come in either order, as they do when someone selects backward.
+pub fn Field.new(take text: Text, selection: Span) -> Field fails BadSpan {
+  checked_selection = checked(selection, text)
+  Field { text, selection: checked_selection }
+}
+
+// A position is allowed between the code points of one character, since keyboards for Indic
+// scripts put the caret there.
+fn checked(span: Span, text: Str) -> Span fails BadSpan {
+  ordered = Span(min(span.start, span.end), max(span.start, span.end))
+  if not ordered.is_in(text) { fail BadSpan { span } }
+  ordered
+}
