@@ -4,9 +4,13 @@ pub module
 
 import ./edits
 import ./field
+import ./inference
 
 pub type Span = field.Span
 pub type BadSpan = field.BadSpan
 pub type Field = field.Field
 pub type Label = edits.Label
 pub type Edit = edits.Edit
+
+// Returns the likeliest edit between two states of a field, or none if the text is the same.
+pub fn infer(old_field: Field, new_field: Field) -> Edit? { inference.infer(old_field, new_field) }

@@ -1,0 +1,21 @@
+// Chooses the likeliest of the edits that would turn one field into another.
+
+import ./edits { Edit, Label }
+import ./field { Field }
+import ./splices { Splice }
+
+internal fn infer(old_field: Field, new_field: Field) -> Edit? {
+  if old_field.text == new_field.text { return none }
+  edit_of(:other, splices.smallest(old_field.text, new_field.text).latest, old_field, new_field)
+}
+
+fn edit_of(label: Label, splice: Splice, old_field: Field, new_field: Field) -> Edit {
+  whole = splice.with_whole_characters(old_field.text, new_field.text)
+  added = whole.span_in(new_field.text)
+  Edit {
+    label,
+    removed: whole.span_in(old_field.text),
+    at: added.start,
+    inserted: new_field.text[added.start..added.end],
+  }
+}

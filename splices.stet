@@ -1,0 +1,81 @@
+// The ways to turn one text into another by replacing a single stretch of it.
+
+import unicode
+
+import ./field { Span }
+
+// Keeps the first `head` bytes and the last `tail` bytes of a text, and replaces what's between.
+internal data Splice { head: Size, tail: Size }
+
+// Whether the splice turns the old text into the new.
+internal fn Splice.fits(self, old_text: Str, new_text: Str) -> Bool {
+  @head + @tail <= min(old_text.size, new_text.size)
+    and old_text.bytes[..@head] == new_text.bytes[..@head]
+    and old_text.bytes[old_text.size - @tail..] == new_text.bytes[new_text.size - @tail..]
+}
+
+// Returns what's removed if it's given the old text, and what's inserted if it's given the new.
+internal fn Splice.span_in(self, text: Str) -> Span { Span(@head, text.size - @tail) }
+
+// Returns the least that has to be replaced for the splice to split no character in either text.
+internal fn Splice.with_whole_characters(self, old_text: Str, new_text: Str) -> Splice {
+  Splice {
+    head: whole_head(old_text, new_text, @head),
+    tail: whole_tail(old_text, new_text, @tail),
+  }
+}
+
+// The earliest and the latest of the smallest splices. They differ if text was only added or only
+// removed, in a place where it repeats. The splice can then slide anywhere between the two.
+internal data Smallest { earliest: Splice, latest: Splice }
+
+internal fn smallest(old_text: Str, new_text: Str) -> Smallest {
+  head = whole_head(old_text, new_text, old_text.common_prefix(new_text).size)
+  tail = whole_tail(old_text, new_text, old_text.common_suffix(new_text).size)
+  shorter = min(old_text.size, new_text.size)
+  Smallest {
+    earliest: Splice { head: min(head, shorter - tail), tail },
+    latest: Splice { head, tail: min(tail, shorter - head) },
+  }
+}
+
+// Whether `at` is an end of the text, or is between two of the characters that a person sees.
+internal fn is_between_characters(text: Str, at: Int) -> Bool {
+  unicode.grapheme_start(text, at) == at
+}
+
+fn whole_head(old_text: Str, new_text: Str, limit: Size) -> Size {
+  var head = limit
+  while not (is_between_characters(old_text, head) and is_between_characters(new_text, head)) {
+    head = min(unicode.grapheme_start(old_text, head), unicode.grapheme_start(new_text, head))
+  }
+
+  head
+}
+
+fn whole_tail(old_text: Str, new_text: Str, limit: Size) -> Size {
+  var tail = limit
+  while not (is_between_characters(old_text, old_text.size - tail)
+      and is_between_characters(new_text, new_text.size - tail)) {
+    tail = shorter_tail(old_text, new_text, tail)
+  }
+
+  tail
+}
+
+// Walks both texts forward until their characters line up. Half a flag pairs up all the flags
+// after it differently, and testing each position of such a run would take quadratic time.
+fn shorter_tail(old_text: Str, new_text: Str, tail: Size) -> Size {
+  var old_characters = characters_from(old_text, old_text.size - tail)
+  var new_characters = characters_from(new_text, new_text.size - tail)
+  loop {
+    old_rest = old_characters.rest.size
+    new_rest = new_characters.rest.size
+    if old_rest == new_rest and old_rest < tail { return old_rest }
+    _ = if old_rest >= new_rest { old_characters.next() } else { new_characters.next() }
+  }
+}
+
+fn characters_from(text: Str, at: Int) -> unicode.Graphemes {
+  unicode.graphemes(text[unicode.grapheme_start(text, at)..])
+}
