@@ -4,6 +4,18 @@ import ./field { BadSpan, Span }
 
 // What the person most likely did.
 pub type Label =
+  // One character went in at the caret, or over the selection.
+  | typing
+  // Several characters went in at the caret. Dictation and accepted suggestions look the same.
+  | paste
+  // Several characters took the place of the selection.
+  | replacement
+  // Text just before the caret was removed.
+  | backspace
+  // Text just after the caret was removed.
+  | forward_delete
+  // The selection was removed, or text on both sides of the caret.
+  | deletion
   // The text changed in a way that the selections don't explain, as it does on an undo.
   | other
 

@@ -9,6 +9,8 @@ pub fn Span.caret(at: Int) -> Span { Span { start: at, end: at } }
 
 pub fn Span.is_empty(self) -> Bool { @start == @end }
 
+internal fn Span.covers(self, other: Span) -> Bool { @start <= other.start and other.end <= @end }
+
 internal fn Span.is_in(self, text: Str) -> Bool {
   0 <= @start <= @end <= text.size and text.is_boundary(@start) and text.is_boundary(@end)
 }

@@ -2,10 +2,16 @@
 
 import ./edits { Edit, Label }
 import ./field { Field }
+import ./keystrokes
 import ./splices { Splice }
 
 internal fn infer(old_field: Field, new_field: Field) -> Edit? {
   if old_field.text == new_field.text { return none }
+
+  if keystrokes.find(old_field, new_field) is some(splice) {
+    return edit_of(keystrokes.label(splice, old_field, new_field), splice, old_field, new_field)
+  }
+
   edit_of(:other, splices.smallest(old_field.text, new_field.text).latest, old_field, new_field)
 }
 
