@@ -33,6 +33,8 @@ pub fn Field.new(take text: Text, selection: Span) -> Field fails BadSpan {
   Field { text, selection: checked_selection }
 }
 
+internal fn Field.selected(self) -> Str { @text[@selection.start..@selection.end] }
+
 // A position is allowed between the code points of one character, since keyboards for Indic
 // scripts put the caret there.
 fn checked(span: Span, text: Str) -> Span fails BadSpan {

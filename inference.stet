@@ -3,16 +3,20 @@
 import ./edits { Edit, Label }
 import ./field { Field }
 import ./keystrokes
+import ./placement
 import ./splices { Splice }
 
 internal fn infer(old_field: Field, new_field: Field) -> Edit? {
   if old_field.text == new_field.text { return none }
 
   if keystrokes.find(old_field, new_field) is some(splice) {
-    return edit_of(keystrokes.label(splice, old_field, new_field), splice, old_field, new_field)
+    // A keystroke may change part of a character, and the edit then has to be placed around it.
+    is_whole = splice.is_whole(old_field.text, new_field.text)
+    placed = if is_whole { splice } else { placement.find(old_field, new_field) }
+    return edit_of(keystrokes.label(splice, old_field, new_field), placed, old_field, new_field)
   }
 
-  edit_of(:other, splices.smallest(old_field.text, new_field.text).latest, old_field, new_field)
+  edit_of(:other, placement.find(old_field, new_field), old_field, new_field)
 }
 
 fn edit_of(label: Label, splice: Splice, old_field: Field, new_field: Field) -> Edit {

@@ -12,6 +12,9 @@ internal fn find(old_field: Field, new_field: Field) -> Splice? {
   was = old_field.selection
   now = new_field.selection
 
+  // Text that's still selected wasn't typed over. Something was put in beside it.
+  if not was.is_empty() and old_field.selected() == new_field.selected() { return none }
+
   // A deletion at a caret leaves the caret in the gap. Anything else replaces the selection.
   splice = if was.is_empty() and new_field.text.size < old_field.text.size {
     Splice { head: now.start, tail: new_field.text.size - now.end }

@@ -17,6 +17,11 @@ internal fn Splice.fits(self, old_text: Str, new_text: Str) -> Bool {
 // Returns what's removed if it's given the old text, and what's inserted if it's given the new.
 internal fn Splice.span_in(self, text: Str) -> Span { Span(@head, text.size - @tail) }
 
+// Whether the splice splits no character in either text.
+internal fn Splice.is_whole(self, old_text: Str, new_text: Str) -> Bool {
+  splits_nothing(old_text, @span_in(old_text)) and splits_nothing(new_text, @span_in(new_text))
+}
+
 // Returns the least that has to be replaced for the splice to split no character in either text.
 internal fn Splice.with_whole_characters(self, old_text: Str, new_text: Str) -> Splice {
   Splice {
@@ -37,6 +42,10 @@ internal fn smallest(old_text: Str, new_text: Str) -> Smallest {
     earliest: Splice { head: min(head, shorter - tail), tail },
     latest: Splice { head, tail: min(tail, shorter - head) },
   }
+}
+
+internal fn splits_nothing(text: Str, span: Span) -> Bool {
+  is_between_characters(text, span.start) and is_between_characters(text, span.end)
 }
 
 // Whether `at` is an end of the text, or is between two of the characters that a person sees.

@@ -31,7 +31,7 @@ test "what an editor adds after a typed character is part of the typing" {
 }
 
 test "an undo while everything is selected doesn't replace everything" {
-  expect inferred("[one two three]", "one |three") == "other: one t(wo t→)hree"
+  expect inferred("[one two three]", "one |three") == "other: one (two →)three"
 }
 
 test "a character of several code points is one keystroke" {
@@ -44,4 +44,8 @@ test "a character of several code points is one keystroke" {
 test "typing or deleting part of a character replaces all of it" {
   expect inferred("ee|e", "ee\u{301}|e") == "typing: e(e→e\u{301})e"
   expect inferred("कि|", "क|") == "backspace: (कि→क)"
+}
+
+test "typing between a letter and its accent rewrites no more than it has to" {
+  expect inferred("a|\u{301}", "aa|\u{301}") == "typing: (→a)a\u{301}"
 }

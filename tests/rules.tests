@@ -1,8 +1,8 @@
 // The rules in NOTES.md about a single edit, tried on generated fields.
 
-import typist { Field }
+import typist { Edit, Field, Span }
 
-import ./samples { Pieces, breaks, fields, joined }
+import ./samples { Pieces, breaks, fields, joined, texts_of }
 
 fn expect_rules(old_field: Field, new_field: Field) {
   change = typist.infer(old_field, new_field) else {
@@ -17,6 +17,64 @@ fn expect_rules(old_field: Field, new_field: Field) {
   new_breaks = breaks(new_field.text)
   expect old_breaks.has(change.removed.start) and old_breaks.has(change.removed.end)
   expect new_breaks.has(change.at) and new_breaks.has(change.at + change.inserted.size)
+
+  rivals = every_replacement(old_field.text, new_field.text)
+  found = Replacement { removed: change.removed, added: added_by(change) }
+  was = old_field.selection
+  now = new_field.selection
+  is_still_selected =
+    not was.is_empty() and old_field.text[was.start..was.end] == new_field.text[now.start..now.end]
+  if not is_still_selected
+      and rivals.first_where(rival => is_made_at(rival, was, now)) is some(rival) {
+    expect found == rival
+  } else if rivals.any(rival => leaves_alone(rival, was, now)) {
+    expect leaves_alone(found, was, now)
+  }
+}
+
+// What's taken out of the old text, and where the text that's put in ends up in the new.
+data Replacement { removed: Span, added: Span }
+
+fn added_by(change: Edit) -> Span { Span(change.at, change.at + change.inserted.size) }
+
+// Tries every way to turn one text into the other that splits no character.
+fn every_replacement(old_text: Str, new_text: Str) -> List<Replacement> {
+  old_breaks = breaks(old_text)
+  new_breaks = breaks(new_text)
+  var found = List<Replacement>()
+  for start in old_breaks {
+    for end in old_breaks {
+      new_end = new_text.size - (old_text.size - end)
+      if start > min(end, new_end) or not (new_breaks.has(start) and new_breaks.has(new_end)) {
+        continue
+      }
+
+      if old_text[..start] + new_text[start..new_end] + old_text[end..] == new_text {
+        found.push(Replacement { removed: Span(start, end), added: Span(start, new_end) })
+      }
+    }
+  }
+
+  found
+}
+
+// Whether a person with the selection `was` could make the replacement, and be left with `now`.
+fn is_made_at(replacement: Replacement, was: Span, now: Span) -> Bool {
+  Replacement { removed, added } = replacement
+  is_in_added = added.start <= now.start and now.end <= added.end
+  types_over = removed == was and is_in_added and now.end == added.end
+  inserts = was.is_empty() and removed == was and is_in_added
+  deletes = was.is_empty() and removed.start <= was.start <= removed.end and added.is_empty()
+  types_over or inserts or (deletes and now == added)
+}
+
+// Whether the same text is selected afterward, all of it on one side of the replacement.
+fn leaves_alone(replacement: Replacement, was: Span, now: Span) -> Bool {
+  Replacement { removed, added } = replacement
+  gap = was.start - removed.end
+  is_ahead = was.end <= removed.start and now == was
+  is_behind = gap >= 0 and now.start == added.end + gap
+  is_ahead or (is_behind and now.end - now.start == was.end - was.start)
 }
 
 test "the rules hold for any change to any text" (
@@ -33,5 +91,14 @@ test "the rules hold for any change to any text" (
       old_fields[Int(old_pick) % old_fields.size],
       new_fields[Int(new_pick) % new_fields.size],
     )
+  }
+}
+
+test "the rules hold for every pair of short fields" {
+  set_time_limit(120s)
+  alphabet = each(["a", "b", " "], ["a", "\u{301}", "🇩"])
+  all_fields = texts_of(alphabet, 3).flat_map(text => fields(text))
+  for old_field in all_fields {
+    for new_field in all_fields { expect_rules(old_field, new_field) }
   }
 }

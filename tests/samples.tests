@@ -47,3 +47,14 @@ pub fn breaks(text: Str) -> List<Int> {
 
   offsets
 }
+
+// Every text of at most `limit` pieces.
+pub fn texts_of(pieces: [Str], limit: Int) -> List<Text> {
+  var texts: List<Text> = [""]
+  if limit == 0 { return texts }
+  for rest in texts_of(pieces, limit - 1) {
+    for piece in pieces { texts.push(piece + rest) }
+  }
+
+  texts
+}
