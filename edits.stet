@@ -16,6 +16,8 @@ pub type Label =
   | forward_delete
   // The selection was removed, or text on both sides of the caret.
   | deletion
+  // A word was rewritten, as autocorrection does, or the punctuation by the caret was tidied.
+  | correction
   // The text changed in a way that the selections don't explain, as it does on an undo.
   | other
 

@@ -11,6 +11,12 @@ pub fn Span.is_empty(self) -> Bool { @start == @end }
 
 internal fn Span.covers(self, other: Span) -> Bool { @start <= other.start and other.end <= @end }
 
+internal fn Span.text_in(self, text: Str) -> Str {
+  require @is_in(text)
+
+  text[@start..@end]
+}
+
 internal fn Span.is_in(self, text: Str) -> Bool {
   0 <= @start <= @end <= text.size and text.is_boundary(@start) and text.is_boundary(@end)
 }
@@ -33,7 +39,7 @@ pub fn Field.new(take text: Text, selection: Span) -> Field fails BadSpan {
   Field { text, selection: checked_selection }
 }
 
-internal fn Field.selected(self) -> Str { @text[@selection.start..@selection.end] }
+internal fn Field.selected(self) -> Str { @selection.text_in(@text) }
 
 // A position is allowed between the code points of one character, since keyboards for Indic
 // scripts put the caret there.

@@ -1,5 +1,6 @@
 // Chooses the likeliest of the edits that would turn one field into another.
 
+import ./corrections
 import ./edits { Edit, Label }
 import ./field { Field }
 import ./keystrokes
@@ -16,7 +17,12 @@ internal fn infer(old_field: Field, new_field: Field) -> Edit? {
     return edit_of(keystrokes.label(splice, old_field, new_field), placed, old_field, new_field)
   }
 
-  edit_of(:other, placement.find(old_field, new_field), old_field, new_field)
+  smallest = placement.find(old_field, new_field)
+  if corrections.find(smallest, old_field, new_field) is some(splice) {
+    return edit_of(:correction, splice, old_field, new_field)
+  }
+
+  edit_of(:other, smallest, old_field, new_field)
 }
 
 fn edit_of(label: Label, splice: Splice, old_field: Field, new_field: Field) -> Edit {
@@ -26,6 +32,6 @@ fn edit_of(label: Label, splice: Splice, old_field: Field, new_field: Field) -> 
     label,
     removed: whole.span_in(old_field.text),
     at: added.start,
-    inserted: new_field.text[added.start..added.end],
+    inserted: added.text_in(new_field.text),
   }
 }

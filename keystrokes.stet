@@ -1,11 +1,9 @@
 // Edits made right at the selection, by typing, pasting or deleting. The two selections pin such
 // an edit down, however much the text around it repeats.
 
-import unicode
-
 import ./edits { Label }
 import ./field { Field, Span }
-import ./splices { Splice }
+import ./splices { Splice, is_one_character }
 
 // Returns the splice that starts from the old selection and leaves the new one, if there is one.
 internal fn find(old_field: Field, new_field: Field) -> Splice? {
@@ -57,8 +55,4 @@ internal fn label(splice: Splice, old_field: Field, new_field: Field) -> Label {
 fn deletion_label(removed: Span, was: Span) -> Label {
   if was == Span.caret(removed.end) { return :backspace }
   if was == Span.caret(removed.start) { :forward_delete } else { :deletion }
-}
-
-fn is_one_character(text: Str) -> Bool {
-  not text.is_empty() and unicode.first_graphemes(text, 1).size == text.size
 }

@@ -53,6 +53,10 @@ internal fn is_between_characters(text: Str, at: Int) -> Bool {
   unicode.grapheme_start(text, at) == at
 }
 
+internal fn is_one_character(text: Str) -> Bool {
+  not text.is_empty() and unicode.first_graphemes(text, 1).size == text.size
+}
+
 fn whole_head(old_text: Str, new_text: Str, limit: Size) -> Size {
   var head = limit
   while not (is_between_characters(old_text, head) and is_between_characters(new_text, head)) {

@@ -1,0 +1,93 @@
+// Recognizes what autocorrection and spelling menus do.
+
+import unicode
+
+import ./field { Field, Span }
+import ./placement { carries_selection }
+import ./splices { Splice, is_one_character }
+
+// Returns the correction that would explain the smallest splice, if there is one. A keyboard
+// replaces whole words, so it's usually wider.
+internal fn find(smallest: Splice, old_field: Field, new_field: Field) -> Splice? {
+  taken = smallest.span_in(old_field.text).text_in(old_field.text)
+  put = smallest.span_in(new_field.text).text_in(new_field.text)
+  if not is_about_one_word(taken, put) { return none }
+
+  words = with_whole_words(smallest, old_field, new_field)
+  added = words.span_in(new_field.text)
+  is_carried = carries_selection(words, old_field, new_field)
+  is_correction = if words.span_in(old_field.text).is_empty() or added.is_empty() {
+    // No word was rewritten, but a second space may have become a period.
+    is_carried and is_one_character(taken + put) and is_just_behind_caret(added, new_field)
+  } else {
+    is_carried or new_field.selection == Span.caret(added.end)
+  }
+
+  if is_correction { words } else { none }
+}
+
+// One word may become several, as a shortcut does. But adding or dropping a word corrects nothing.
+fn is_about_one_word(taken: Str, put: Str) -> Bool {
+  if not taken.is_empty() and not put.is_empty() { return not has_space(unicode.trim(taken)) }
+  changed = if taken.is_empty() { put } else { taken }
+  is_one_character(changed) or not has_space(changed)
+}
+
+fn has_space(text: Str) -> Bool {
+  for char in text.chars {
+    if char.is_space() { return true }
+  }
+
+  false
+}
+
+fn is_just_behind_caret(span: Span, field: Field) -> Bool {
+  field.selection.is_empty()
+    and field.text.slice(span.end, field.selection.start) is some(between)
+    and is_one_character(between)
+}
+
+// Moves each end of the splice outward, if it cuts a word in either text.
+fn with_whole_words(splice: Splice, old_field: Field, new_field: Field) -> Splice {
+  old_text = old_field.text
+  new_text = new_field.text
+  removed = splice.span_in(old_text)
+  added = splice.span_in(new_text)
+
+  var words = splice
+  if is_inside_word(old_text, removed.start) or is_inside_word(new_text, added.start) {
+    words.head = unicode.split_suffix_where(old_text[..removed.start], is_word_part).0.size
+  }
+
+  // A keyboard corrects what was just typed, and not the letters that were already after it.
+  ends_at_caret =
+    old_field.selection == Span.caret(removed.end) and new_field.selection == Span.caret(added.end)
+  cuts_word = is_inside_word(old_text, removed.end) or is_inside_word(new_text, added.end)
+  if cuts_word and not ends_at_caret {
+    words.tail = unicode.split_prefix_where(old_text[removed.end..], is_word_part).1.size
+  }
+
+  words.with_whole_characters(old_text, new_text)
+}
+
+fn is_inside_word(text: Str, at: Int) -> Bool {
+  var head = text[..at], tail = text[at..]
+  head.next_back() is some(left)
+    and is_word_part(left)
+    and tail.next_char() is some(right)
+    and is_word_part(right)
+}
+
+fn is_word_part(char: Char) -> Bool {
+  // Most of these have no spaces, so a word would run on for a whole sentence. A Korean keyboard
+  // rewrites one syllable at a time.
+  if unicode.script(char) is :han | :hiragana | :katakana | :hangul | :thai | :lao | :khmer
+      | :myanmar {
+    return false
+  }
+
+  char is '\'' | '’'
+    or unicode.is_letter(char)
+    or unicode.is_digit(char)
+    or unicode.category(char) is :nonspacing_mark | :spacing_mark
+}

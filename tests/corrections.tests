@@ -1,0 +1,45 @@
+import ./notation { inferred }
+
+test "autocorrection replaces the whole word" {
+  expect inferred("I recieve|", "I receive|") == "correction: I (recieve→receive)"
+  expect inferred("say helo |", "say hello |") == "correction: say (helo→hello) "
+  expect inferred("helllo|", "hello|") == "correction: (helllo→hello)"
+  expect inferred("I dont |", "I don’t |") == "correction: I (dont→don’t) "
+  expect inferred("првиет |", "привет |") == "correction: (првиет→привет) "
+}
+
+test "the key that set off a correction is part of it" {
+  expect inferred("teh|", "the |") == "correction: (teh→the )"
+  expect inferred("so i| am", "so I | am") == "correction: so (i→I ) am"
+  expect inferred("teh|cat", "the |cat") == "correction: (teh→the )cat"
+}
+
+test "a correction may split, join or expand words" {
+  expect inferred("alot|", "a lot |") == "correction: (alot→a lot )"
+  expect inferred("some thing |", "something |") == "correction: (some thing→something) "
+  expect inferred("omw|", "On my way! |") == "correction: (omw→On my way! )"
+}
+
+test "a word away from the caret may be corrected" {
+  expect inferred("teh cat|", "the cat|") == "correction: (teh→the) cat"
+  expect inferred("teh cat|", "the| cat") == "correction: (teh→the) cat"
+  expect inferred("he|lo cat", "hello| cat") == "correction: (helo→hello) cat"
+}
+
+test "tidied punctuation is a correction" {
+  expect inferred("hi |", "hi. |") == "correction: hi(→.) "
+  expect inferred("hi ,|", "hi,|") == "correction: hi( →),"
+  expect inferred("so--|", "so—|") == "correction: so(--→—)"
+}
+
+test "text without spaces isn't one long word" {
+  expect inferred("今日は晴れ|", "今日は雨|") == "correction: 今日は(晴れ→雨)"
+  expect inferred("안녕ㅎ|", "안녕하|") == "correction: 안녕(ㅎ→하)"
+}
+
+test "other changes aren't corrections, and aren't widened" {
+  expect inferred("the top|", "the tin top|") == "other: the(→ tin) top"
+  expect inferred("one two three|", "one 2 3|") == "other: one (two three→2 3)"
+  expect inferred("helllo cat|", "hel|lo cat") == "other: hel(l→)lo cat"
+  expect inferred("hi there|", "hi, there|") == "other: hi(→,) there"
+}
