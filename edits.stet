@@ -18,10 +18,13 @@ pub type Label =
   | deletion
   // A word was rewritten, as autocorrection does, or the punctuation by the caret was tidied.
   | correction
+  // The selected text was moved. Only this edit inserts somewhere other than where it removes.
+  | drag
   // The text changed in a way that the selections don't explain, as it does on an undo.
   | other
 
-// To apply an edit, delete `removed` from the old text, and then insert `inserted` at `at`.
+// To apply an edit, delete `removed` from the old text, and then insert `inserted` at `at`. So `at`
+// is also where the inserted text starts in the new text.
 // Positions count UTF-8 bytes.
 pub data Edit { label: Label, removed: Span, at: Int, inserted: Text }
 

@@ -7,6 +7,8 @@ pub fn Span.new(start: Int, end: Int) -> Span { Span { start, end } }
 
 pub fn Span.caret(at: Int) -> Span { Span { start: at, end: at } }
 
+pub fn Span.size(self) -> Int { @end - @start }
+
 pub fn Span.is_empty(self) -> Bool { @start == @end }
 
 internal fn Span.covers(self, other: Span) -> Bool { @start <= other.start and other.end <= @end }

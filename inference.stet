@@ -1,6 +1,7 @@
 // Chooses the likeliest of the edits that would turn one field into another.
 
 import ./corrections
+import ./drags
 import ./edits { Edit, Label }
 import ./field { Field }
 import ./keystrokes
@@ -16,6 +17,8 @@ internal fn infer(old_field: Field, new_field: Field) -> Edit? {
     placed = if is_whole { splice } else { placement.find(old_field, new_field) }
     return edit_of(keystrokes.label(splice, old_field, new_field), placed, old_field, new_field)
   }
+
+  if drags.find(old_field, new_field) is some(drag) { return drag }
 
   smallest = placement.find(old_field, new_field)
   if corrections.find(smallest, old_field, new_field) is some(splice) {

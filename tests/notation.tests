@@ -1,5 +1,5 @@
 // A way to write fields and edits in tests. In a field, `|` is the caret and `[…]` is a selection.
-// In an edit, `(old→new)` is a replacement.
+// In an edit, `(old→new)` is a replacement, and a drag has two.
 
 import typist { Edit, Field, Span }
 
@@ -17,9 +17,16 @@ pub fn field(marked: Str) -> Field {
 }
 
 pub fn described(change: Edit?, text: Str) -> Text {
-  Edit { label, removed, inserted, .. } = change else return "nothing"
+  Edit { label, removed, at, inserted } = change else return "nothing"
+  head = text[..removed.start]
   taken = text[removed.start..removed.end]
-  "{label}: {text[..removed.start]}({taken}→{inserted}){text[removed.end..]}"
+  tail = text[removed.end..]
+  if at == removed.start { return "{label}: {head}({taken}→{inserted}){tail}" }
+  if at < removed.start {
+    return "{label}: {head[..at]}(→{inserted}){head[at..]}({taken}→){tail}"
+  }
+
+  "{label}: {head}({taken}→){tail[..at - head.size]}(→{inserted}){tail[at - head.size..]}"
 }
 
 pub fn inferred(old_marked: Str, new_marked: Str) -> Text {

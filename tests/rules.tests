@@ -18,6 +18,13 @@ fn expect_rules(old_field: Field, new_field: Field) {
   expect old_breaks.has(change.removed.start) and old_breaks.has(change.removed.end)
   expect new_breaks.has(change.at) and new_breaks.has(change.at + change.inserted.size)
 
+  expect (change.label == :drag) == (change.at != change.removed.start)
+  if change.label == :drag {
+    expect old_breaks.has(
+      change.at + if change.at > change.removed.start { change.removed.size() } else { 0 }
+    )
+  }
+
   rivals = every_replacement(old_field.text, new_field.text)
   found = Replacement { removed: change.removed, added: added_by(change) }
   was = old_field.selection
@@ -28,7 +35,7 @@ fn expect_rules(old_field: Field, new_field: Field) {
       and rivals.first_where(rival => is_made_at(rival, was, now)) is some(rival) {
     expect found == rival
   } else if rivals.any(rival => leaves_alone(rival, was, now)) {
-    expect leaves_alone(found, was, now)
+    expect change.label != :drag and leaves_alone(found, was, now)
   }
 }
 

@@ -1,0 +1,54 @@
+import typist { Field, Span }
+
+import ./notation { inferred }
+
+test "a drag leaves the text that it passes alone" {
+  expect inferred("[ab]cde", "cd[ab]e") == "drag: (ab→)cd(→ab)e"
+  expect inferred("abc[de]", "a[de]bc") == "drag: a(→de)bc(de→)"
+}
+
+test "the selections say which of two neighbors moved" {
+  expect inferred("[a]b", "b[a]") == "drag: (a→)b(→a)"
+  expect inferred("a[b]", "[b]a") == "drag: (→b)a(b→)"
+}
+
+test "a drag may leave a caret after the text" {
+  expect inferred("[ab]cde", "cdab|e") == "drag: (ab→)cd(→ab)e"
+}
+
+test "a dragged word may lose and gain a space" {
+  expect inferred("a [big] red bus", "a red [big] bus") == "drag: a (big →)red (→big )bus"
+  expect inferred("[one] two", "two [one]") == "drag: (one →)two(→ one)"
+  expect inferred("one [two]", "[two] one") == "drag: (→two )one( two→)"
+}
+
+test "a space that goes missing beside the selection isn't a drag" {
+  expect inferred("1 + [2] + 3", "1 +[2] + 3") == "other: 1 +( →)2 + 3"
+}
+
+test "a move that would split a character isn't reported as a drag" {
+  expect inferred("[x] \r\n", " \r[x]\n") == "other: (x \r\n→ \rx\n)"
+}
+
+type Letter = a | b | space
+type Letters = List<Letter> where 1 <= it.size <= 4
+
+fn spelled(letters: Letters) -> Text {
+  letters.map(letter => if letter == :space { " " } else { letter.name }).join("")
+}
+
+test "any drag that changes the text is found" (parts: [Letters; 4], is_forward: Bool) {
+  [head, moved, passed, tail] = parts.map(spelled) else panic("there are four parts")
+  left = Field(head + moved + passed + tail, Span(head.size, head.size + moved.size))
+  start = head.size + passed.size
+  right = Field(head + passed + moved + tail, Span(start, start + moved.size))
+  if left.text == right.text { return }
+
+  (from, to) = if is_forward { (left, right) } else { (right, left) }
+  expect typist.infer(from, to) == typist.Edit {
+    label: :drag,
+    removed: from.selection,
+    at: to.selection.start,
+    inserted: moved,
+  }
+}
