@@ -20,6 +20,8 @@ pub type Label =
   | correction
   // The selected text was moved. Only this edit inserts somewhere other than where it removes.
   | drag
+  // A composing keyboard committed its input.
+  | composition
   // The text changed in a way that the selections don't explain, as it does on an undo.
   | other
 

@@ -32,13 +32,26 @@ BadSpan is Shown {
   }
 }
 
-// A field's text and selection. Positions count UTF-8 bytes.
-pub type Field { pub readonly text: Text, pub readonly selection: Span } where selection.is_in(text)
+// A field's text and selection, and the part of the text that a keyboard is still composing, which
+// is usually underlined. Positions count UTF-8 bytes.
+pub type Field {
+  pub readonly text: Text,
+  pub readonly selection: Span,
+  pub readonly composing: Span?,
+} where selection.is_in(text) and (composing is not some(span) or span.is_in(text))
 
-// The selection's ends may come in either order, as they do when someone selects backward.
-pub fn Field.new(take text: Text, selection: Span) -> Field fails BadSpan {
+// A span's ends may come in either order, as they do when someone selects backward.
+pub fn Field.new(take text: Text, selection: Span, composing: Span? = none) -> Field fails BadSpan {
   checked_selection = checked(selection, text)
-  Field { text, selection: checked_selection }
+  checked_composing = if composing is some(span) { checked(span, text) } else { none }
+  Field { text, selection: checked_selection, composing: checked_composing }
+}
+
+// Makes a field with nothing being composed, from a selection that's known to fit.
+internal fn Field.settled(take text: Text, selection: Span) -> Field {
+  require selection.is_in(text)
+
+  Field { text, selection, composing: none }
 }
 
 internal fn Field.selected(self) -> Str { @selection.text_in(@text) }

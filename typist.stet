@@ -5,12 +5,15 @@ pub module
 import ./edits
 import ./field
 import ./inference
+import ./tracker
 
 pub type Span = field.Span
 pub type BadSpan = field.BadSpan
 pub type Field = field.Field
 pub type Label = edits.Label
 pub type Edit = edits.Edit
+pub type Tracker = tracker.Tracker
 
 // Returns the likeliest edit between two states of a field, or none if the text is the same.
+// It takes composing text for final, so use a Tracker to follow a live field.
 pub fn infer(old_field: Field, new_field: Field) -> Edit? { inference.infer(old_field, new_field) }

@@ -1,19 +1,21 @@
-// A way to write fields and edits in tests. In a field, `|` is the caret and `[…]` is a selection.
-// In an edit, `(old→new)` is a replacement, and a drag has two.
+// A way to write fields and edits in tests. In a field, `|` is the caret and `[…]` is a selection,
+// and `<…>` is still being composed. In an edit, `(old→new)` is a replacement, and a drag has two.
 
-import typist { Edit, Field, Span }
+import typist { Edit, Field, Span, Tracker }
 
 pub fn field(marked: Str) -> Field {
-  var text = "", selection = Span.caret(0)
+  var text = "", selection = Span.caret(0), composing: Span? = none, composing_start = 0
   for char in marked.chars {
     match char {
       '|' | '[' => selection = Span.caret(text.size)
       ']' => selection.end = text.size
+      '<' => composing_start = text.size
+      '>' => composing = Span(composing_start, text.size)
       else => text.push_char(char)
     }
   }
 
-  Field(text, selection) catch e { panic("{e}") }
+  Field(text, selection, composing) catch e { panic("{e}") }
 }
 
 pub fn described(change: Edit?, text: Str) -> Text {
@@ -32,4 +34,16 @@ pub fn described(change: Edit?, text: Str) -> Text {
 pub fn inferred(old_marked: Str, new_marked: Str) -> Text {
   old_field = field(old_marked)
   described(typist.infer(old_field, field(new_marked)), old_field.text)
+}
+
+// Gives a tracker each state in turn, and describes the edits that it reports.
+pub fn tracked(states: [Str]) -> List<Text> {
+  var tracker = Tracker(field(states[0])), reported = List<Text>()
+  for state in states[1..] {
+    text = copy tracker.committed.text
+    change = tracker.update(field(state))
+    if change is not none { reported.push(described(change, text)) }
+  }
+
+  reported
 }

@@ -1,0 +1,68 @@
+import typist { Tracker }
+
+import ./notation { field, tracked }
+
+test "without a composition, every change is reported at once" {
+  expect tracked(["aa|", "a|a", "aa|a", "a|a"]) == ["typing: a(→a)a", "backspace: a(a→)a"]
+}
+
+test "provisional input becomes one edit when it's committed" {
+  expect tracked(["a|b", "a<k|>b", "a<き|>b", "a<きょう|>b", "a<[今日]>b"]) == []
+  expect tracked(["a|b", "a<k|>b", "a<きょう|>b", "a<今日|>b", "a今日|b"])
+    == ["composition: a(→今日)b"]
+  expect tracked(["caf|", "caf<´|>", "café|"]) == ["composition: caf(→é)"]
+  expect tracked(["|", "<t|>", "<te|>", "<teh|>", "the |"]) == ["composition: (→the )"]
+}
+
+test "a composition replaces the selection that it began over" {
+  expect tracked(["[今日]は", "<|>は", "<k|>は", "<[今]年>は", "今年|は"])
+    == ["composition: (今日→今年)は"]
+}
+
+test "a composition that's committed by a tap elsewhere stays where it was" {
+  expect tracked(["a|aa", each("a<a|>aa", "a<x|>aa"), each("|aaaa", "aaaa|")])
+    == ["composition: a(→a)aa"]
+  expect tracked(["<hell|lo> x", "<hel|lo> x", "hello x|"]) == ["backspace: hel(l→)lo x"]
+}
+
+test "a canceled composition leaves no edit" {
+  expect tracked(["a|b", "a<k|>b", "a<か|>b", "a|b"]) == []
+  expect tracked(["a|b", "a<k|>b", "a<|>b", "a|b"]) == []
+  expect tracked(["[今日]", "<[今日]>", "<京|>", "今日|"]) == []
+  expect tracked(["a|a", "a<k|>a", "a|a", "aa|a"]) == ["typing: a(→a)a"]
+}
+
+test "if a canceled composition cost the selected text, just that loss is reported" {
+  expect tracked(["a[bc]d", "a<k|>d", "a|d"]) == ["deletion: a(bc→)d"]
+}
+
+test "the editor can cancel a composition, and get the selected text back" {
+  var tracker = Tracker(field("a[bc]d"))
+  expect tracker.update(field("a<k|>d")) is none
+  restored = tracker.cancel()
+  expect restored == field("a[bc]d")
+  expect tracker.update(restored) is none
+  expect tracker.update(field("ax|d"))?.label == :typing
+}
+
+test "underlining a word that's already there changes nothing" {
+  expect tracked(["hello| you", "<hello|> you", "hello <y|ou>", "hello y|ou"]) == []
+  expect tracked(["hello|", "<hel|lo>", "<hell|lo>", "hell|lo"]) == ["composition: hel(→l)lo"]
+  expect tracked(["hello|", "<hello|>", "hello |"]) == ["typing: hello(→ )"]
+  expect tracked(["teh|", "<teh|>", "the |"]) == ["correction: (teh→the )"]
+}
+
+test "part of a composition can be committed while the rest goes on" {
+  expect tracked(["|", "<今日はいい|>", "今日は<いい|>", "今日は<良い|>", "今日は良い|"])
+    == ["composition: (→今日は)", "composition: 今日は(→良い)"]
+  expect tracked(["|", "<今日はいい|>", "今日は<いい|>", "今日は|"]) == ["composition: (→今日は)"]
+}
+
+test "a Korean consonant can move on to the next syllable" {
+  expect tracked(["|", "<ㅎ|>", "<하|>", "<한|>", "하<나|>", "하나|"])
+    == ["composition: (→하)", "composition: 하(→나)"]
+}
+
+test "a correction that comes with the start of a composition is reported without it" {
+  expect tracked(["teh|", "the <c|>"]) == ["correction: (teh→the )"]
+}

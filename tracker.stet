@@ -1,0 +1,86 @@
+// Follows a field through time, and holds back what a keyboard is still composing.
+
+import ./edits { Edit, without }
+import ./field { Field, Span }
+import ./inference { infer }
+import ./keystrokes
+import ./splices { Splice }
+
+// `committed` is the field as of the last edit that was reported, so it has the same text as an
+// editor that applies them all. `shown` is what the platform last reported.
+pub type Tracker { pub readonly committed: Field, shown: Field }
+
+// All of the field's text counts as committed. Start a new tracker whenever the editor sets the
+// field's text itself.
+pub fn Tracker.new(take field: Field) -> Tracker {
+  Tracker { committed: Field.settled(field.text, field.selection), shown: field }
+}
+
+// Takes the field's latest state, and returns the edit to apply to the committed text, if there is
+// one. Call it when just the selection moves too, since the next edit is placed by it.
+pub fn Tracker.update(edit self, take field: Field) -> Edit? {
+  var change: Edit? = none
+  if @settled_part(field) is some(settled) {
+    change = @edit_to(settled)
+    selection = if settled.text == field.text { field.selection } else { settled.selection }
+    @committed = Field.settled(settled.text, selection)
+  }
+
+  @shown = field
+  change
+}
+
+// Abandons any composition, and returns what the field should be set back to. That includes any
+// selected text that the composition had replaced.
+pub fn Tracker.cancel(edit self) -> Field {
+  @shown = @committed
+  @committed
+}
+
+fn Tracker.has_provisional_input(self) -> Bool { @shown.text != @committed.text }
+
+fn Tracker.edit_to(self, settled: Field) -> Edit? {
+  var change = try infer(@committed, settled)
+  if @has_provisional_input() and not change.inserted.is_empty() and change.label != :drag {
+    change.label = :composition
+  }
+
+  change
+}
+
+// Returns the field without its provisional input, or none if all that changed is provisional.
+fn Tracker.settled_part(self, field: Field) -> Field? {
+  composing = field.composing else return @as_keyboard_left_it(field)
+
+  // Android underlines whichever word the caret is in, which is no input at all.
+  if not @has_provisional_input() and field.text == @shown.text { return field }
+
+  if around(composing, field.text).fits(@committed.text, field.text) { return none }
+  without_new_text(@committed, field, composing)
+}
+
+// A tap elsewhere commits a composition too, and then the selection says nothing about the edit.
+// This puts it back where the composition ended.
+fn Tracker.as_keyboard_left_it(self, field: Field) -> Field {
+  composing = @shown.composing else return field
+  if not @has_provisional_input() { return field }
+
+  ending = if field.text == @shown.text { @shown } else { field }
+  if keystrokes.find(@committed, ending) is not none { return ending }
+  head = field.text.strip_suffix(@shown.text[composing.end..]) else return ending
+  Field.settled(field.text, Span.caret(head.size))
+}
+
+// The splice that replaces just this span of the text.
+fn around(span: Span, text: Str) -> Splice {
+  Splice { head: span.start, tail: text.size - span.end }
+}
+
+// Takes out whatever is both new and being composed. The rest of that span was there before.
+fn without_new_text(committed: Field, field: Field, composing: Span) -> Field {
+  change = infer(committed, field) else return field
+  start = max(composing.start, change.at)
+  end = min(composing.end, change.at + change.inserted.size)
+  if start >= end { return field }
+  Field.settled(without(field.text, Span(start, end)), Span.caret(start))
+}
