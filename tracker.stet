@@ -19,6 +19,9 @@ pub fn Tracker.new(take field: Field) -> Tracker {
 // Takes the field's latest state, and returns the edit to apply to the committed text, if there is
 // one. Call it when just the selection moves too, since the next edit is placed by it.
 pub fn Tracker.update(edit self, take field: Field) -> Edit? {
+  // Platforms often report one state twice.
+  if field == @shown { return none }
+
   var change: Edit? = none
   if @settled_part(field) is some(settled) {
     change = @edit_to(settled)
@@ -37,7 +40,11 @@ pub fn Tracker.cancel(edit self) -> Field {
   @committed
 }
 
-fn Tracker.has_provisional_input(self) -> Bool { @shown.text != @committed.text }
+// Input that stands in for the selection counts even while it happens to be spelled the same.
+fn Tracker.has_provisional_input(self) -> Bool {
+  @shown.text != @committed.text
+    or (@shown.composing == @committed.selection and not @committed.selection.is_empty())
+}
 
 fn Tracker.edit_to(self, settled: Field) -> Edit? {
   var change = try infer(@committed, settled)
@@ -53,10 +60,21 @@ fn Tracker.settled_part(self, field: Field) -> Field? {
   composing = field.composing else return @as_keyboard_left_it(field)
 
   // Android underlines whichever word the caret is in, which is no input at all.
-  if not @has_provisional_input() and field.text == @shown.text { return field }
+  if field.text == @committed.text and field.text == @shown.text { return field }
 
+  if has_moved_on(@shown, field, composing) { return @shown }
   if around(composing, field.text).fits(@committed.text, field.text) { return none }
   without_new_text(@committed, field, composing)
+}
+
+// Whether the last composition was left as it stood, and this one is somewhere else. Keyboards
+// often report both at once.
+fn has_moved_on(shown: Field, field: Field, composing: Span) -> Bool {
+  previous = shown.composing else return false
+  splice = around(composing, field.text)
+  if previous.is_empty() or not splice.fits(shown.text, field.text) { return false }
+  replaced = splice.span_in(shown.text)
+  replaced.end <= previous.start or previous.end <= replaced.start
 }
 
 // A tap elsewhere commits a composition too, and then the selection says nothing about the edit.

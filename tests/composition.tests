@@ -19,6 +19,12 @@ test "a composition replaces the selection that it began over" {
     == ["composition: (今日→今年)は"]
 }
 
+test "a composition may be spelled like the selection that it replaces" {
+  expect tracked(["[ni]", "<n|>", "<ni|>", "你|"]) == ["composition: (ni→你)"]
+  expect tracked(["[ni]", "<n|>", "<ni|>", "<ni|>", "n|"]) == ["composition: (ni→n)"]
+  expect tracked(["[今日]", "<[今日]>", "京|"]) == ["composition: (今日→京)"]
+}
+
 test "a composition that's committed by a tap elsewhere stays where it was" {
   expect tracked(["a|aa", each("a<a|>aa", "a<x|>aa"), each("|aaaa", "aaaa|")])
     == ["composition: a(→a)aa"]
@@ -49,6 +55,7 @@ test "underlining a word that's already there changes nothing" {
   expect tracked(["hello| you", "<hello|> you", "hello <y|ou>", "hello y|ou"]) == []
   expect tracked(["hello|", "<hel|lo>", "<hell|lo>", "hell|lo"]) == ["composition: hel(→l)lo"]
   expect tracked(["hello|", "<hello|>", "hello |"]) == ["typing: hello(→ )"]
+  expect tracked(["[hello]", "<hello|>", "hello |"]) == ["typing: hello(→ )"]
   expect tracked(["teh|", "<teh|>", "the |"]) == ["correction: (teh→the )"]
 }
 
@@ -65,4 +72,11 @@ test "a Korean consonant can move on to the next syllable" {
 
 test "a correction that comes with the start of a composition is reported without it" {
   expect tracked(["teh|", "the <c|>"]) == ["correction: (teh→the )"]
+}
+
+test "a composition is committed when the next begins somewhere else" {
+  expect tracked(["|ㅋ", "<ㅋ|>ㅋ", "ㅋ<ㅋ|>ㅋ"]) == ["composition: (→ㅋ)ㅋ"]
+  expect tracked(["a|", "a<a|>", "<a|>a"]) == ["composition: a(→a)"]
+  expect tracked(["cat| dog", "<cats|> dog", "cats <dogs|>", "cats dog|"])
+    == ["composition: cat(→s) dog"]
 }

@@ -1,0 +1,121 @@
+// The rules in NOTES.md about compositions, tried on generated sessions.
+
+import typist { Edit, Field, Label, Span, Tracker }
+
+import ./samples { Pieces, joined, selections }
+
+table Word | text: Str {
+  short    | "a"
+  long     | "aa"
+  other    | "今"
+}
+
+type Action =
+  | select(u8)
+  | type_letter
+  | compose(Word)
+  | commit
+  | commit_as(Word)
+  | commit_and_compose(Word)
+  | commit_and_select(u8)
+  | cancel
+
+// A keyboard that knows what it did. Provisional input stands in place of the selection.
+data Keyboard { text: Text, selection: Span, provisional: Text? = none }
+
+fn Keyboard.field(self) -> Field {
+  provisional = @provisional else return Field(@text, @selection)
+  composing = Span(@selection.start, @selection.start + provisional.size)
+  Field(@text_with(provisional), Span.caret(composing.end), composing)
+}
+
+fn Keyboard.text_with(self, input: Str) -> Text {
+  @text[..@selection.start] + input + @text[@selection.end..]
+}
+
+fn Keyboard.enter(edit self, label: Label, input: Str) -> Edit? {
+  change = Edit { label, removed: @selection, at: @selection.start, inserted: input }
+  text = @text_with(input)
+  is_same = text == @text
+  self = Keyboard { text, selection: Span.caret(change.at + input.size) }
+  if is_same { none } else { change }
+}
+
+fn Keyboard.commit(edit self) -> Edit? { @enter(:composition, copy try @provisional) }
+
+fn Keyboard.compose(edit self, word: Word) {
+  input = word.text + "k"
+
+  // A step that changed no text would be reported just as a tap on an underlined word is, and no
+  // tracker could tell them apart. composition.tests has that case.
+  if @text_with(input) != @field().text { @provisional = input }
+}
+
+// Returns the edit that the action should be reported as.
+fn Keyboard.act(edit self, action: Action) -> Edit? {
+  is_composing = @provisional is not none
+  var change: Edit? = none
+  match action {
+    :select(pick) => if not is_composing { @select(pick) }
+    :type_letter => if not is_composing { change = @enter(:typing, "a") }
+    :compose(word) => @compose(word)
+    :commit => change = @commit()
+    :commit_as(word) => if is_composing { change = @enter(:composition, word.text) }
+    :commit_and_compose(word) => {
+      change = @commit()
+      @compose(word)
+    }
+    :commit_and_select(pick) => {
+      change = @commit()
+      @select(pick)
+    }
+    :cancel => @provisional = none
+  }
+
+  change
+}
+
+fn Keyboard.select(edit self, pick: u8) {
+  spans = selections(@text)
+  @selection = spans[Int(pick) % spans.size]
+}
+
+type Actions = List<Action> where it.size <= 24
+
+test "a tracker reports just what the keyboard did" (actions: Actions) {
+  var keyboard = Keyboard { text: "aaaa", selection: Span.caret(2) }
+  var tracker = Tracker(keyboard.field())
+  for action in actions {
+    expected = keyboard.act(action)
+    expect tracker.update(keyboard.field()) == expected
+    expect tracker.committed.text == keyboard.text
+  }
+}
+
+// Any state may follow any other, since a platform may skip some or report nonsense.
+data State { pieces: Pieces, selection: u8, composing: u8? }
+
+fn State.field(self) -> Field {
+  text = joined(@pieces)
+  spans = selections(text)
+  composing = @composing.map(pick => spans[Int(pick) % spans.size])
+  Field(text, spans[Int(@selection) % spans.size], composing)
+}
+
+test "an editor that applies every edit stays in step" (first: State, states: List<State>) {
+  var tracker = Tracker(first.field()), document = joined(first.pieces)
+  for state in states {
+    field = state.field()
+    if tracker.update(field) is some(change) { document = change.apply(document) }
+    expect document == tracker.committed.text
+
+    // Only what's being composed may be missing.
+    composing = field.composing else {
+      expect document == field.text
+      continue
+    }
+
+    rest = document.strip_prefix(field.text[..composing.start])
+    expect rest is some(text) and text.ends_with(field.text[composing.end..])
+  }
+}
