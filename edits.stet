@@ -32,11 +32,30 @@ pub data Edit { label: Label, removed: Span, at: Int, inserted: Text }
 
 // Returns the text after the edit. It fails if the edit's positions don't fit this text.
 pub fn Edit.apply(self, text: Str) -> Text fails BadSpan {
-  if not @removed.is_in(text) { fail BadSpan { span: @removed } }
-  var edited = without(text, @removed)
-  if not edited.is_boundary(@at) { fail BadSpan { span: Span.caret(@at) } }
+  var edited = @after_removal(text)
   edited.insert(@at, @inserted)
   edited
+}
+
+// An Edit whose positions count UTF-16 code units.
+pub data Utf16Edit { label: Label, removed: Span, at: Int, inserted: Text }
+
+// Takes the text from before the edit. It fails if the edit's positions don't fit that text.
+pub fn Edit.to_utf16(self, text: Str) -> Utf16Edit fails BadSpan {
+  rest = @after_removal(text)
+  Utf16Edit {
+    label: @label,
+    removed: Span(text[..@removed.start].utf16_size(), text[..@removed.end].utf16_size()),
+    at: rest[..@at].utf16_size(),
+    inserted: @inserted,
+  }
+}
+
+fn Edit.after_removal(self, text: Str) -> Text fails BadSpan {
+  if not @removed.is_in(text) { fail BadSpan { span: @removed } }
+  rest = without(text, @removed)
+  if not rest.is_boundary(@at) { fail BadSpan { span: Span.caret(@at) } }
+  rest
 }
 
 internal fn without(text: Str, span: Span) -> Text {

@@ -15,3 +15,10 @@ test "an edit that doesn't fit the text is refused" {
   expect applied("cat", Span(0, 2), 2, "x") fails BadSpan { span: Span { start: 2, end: 2 } }
   expect applied("é", Span.caret(0), 1, "x") fails BadSpan { .. }
 }
+
+test "an edit's positions convert to UTF-16" {
+  drag = Edit { label: :drag, removed: Span(0, 4), at: 5, inserted: "😀" }
+  expect drag.to_utf16("😀é今")
+    == Utf16Edit { label: :drag, removed: Span(0, 2), at: 2, inserted: "😀" }
+  expect drag.to_utf16("😀é") fails BadSpan { .. }
+}

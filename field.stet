@@ -47,6 +47,14 @@ pub fn Field.new(take text: Text, selection: Span, composing: Span? = none) -> F
   Field { text, selection: checked_selection, composing: checked_composing }
 }
 
+// Takes positions that count UTF-16 code units, as they do in a browser, on Android and on iOS.
+pub fn Field.from_utf16(take text: Text, selection: Span, composing: Span? = none) -> Field
+    fails BadSpan {
+  selection_in_bytes = in_bytes(selection, text)
+  composing_in_bytes = if composing is some(span) { in_bytes(span, text) } else { none }
+  Field(text, selection_in_bytes, composing_in_bytes)
+}
+
 // Makes a field with nothing being composed, from a selection that's known to fit.
 internal fn Field.settled(take text: Text, selection: Span) -> Field {
   require selection.is_in(text)
@@ -62,4 +70,21 @@ fn checked(span: Span, text: Str) -> Span fails BadSpan {
   ordered = Span(min(span.start, span.end), max(span.start, span.end))
   if not ordered.is_in(text) { fail BadSpan { span } }
   ordered
+}
+
+fn in_bytes(span: Span, text: Str) -> Span fails BadSpan {
+  start = byte_offset(text, span.start) else fail BadSpan { span }
+  end = byte_offset(text, span.end) else fail BadSpan { span }
+  Span(start, end)
+}
+
+// Returns none for a position outside the text, or between the halves of a surrogate pair.
+fn byte_offset(text: Str, units: Int) -> Int? {
+  var rest = text, units_left = units
+  while units_left > 0 {
+    char = try rest.next_char()
+    units_left -= if Int(char) > 0xffff { 2 } else { 1 }
+  }
+
+  if units_left == 0 { text.size - rest.size } else { none }
 }

@@ -15,3 +15,19 @@ test "a caret may be between a letter and its accent" {
 test "a refusal names the span" {
   expect "{BadSpan { span: Span(0, 9) }}".starts_with("0..9 is outside the text")
 }
+
+test "UTF-16 positions become bytes" {
+  field = Field.from_utf16("é😀今", Span(4, 1), composing: Span(3, 4))
+  expect field.selection == Span(2, 9) and field.composing == Span(6, 9)
+}
+
+test "a UTF-16 position outside the text or inside a surrogate pair is refused" {
+  span = each(Span(-1, 0), Span.caret(2), Span(0, 5), Span(0, Int.max_value()))
+  expect Field.from_utf16("é😀今", span) fails BadSpan { .. }
+  expect Field.from_utf16("é😀今", Span.caret(0), composing: span) fails BadSpan { .. }
+}
+
+test "a UTF-16 position is after the same text as its byte offset" (head: Text, tail: Text) {
+  field = Field.from_utf16(head + tail, Span.caret(head.utf16_size()))
+  expect field.selection == Span.caret(head.size)
+}

@@ -12,6 +12,7 @@ pub type BadSpan = field.BadSpan
 pub type Field = field.Field
 pub type Label = edits.Label
 pub type Edit = edits.Edit
+pub type Utf16Edit = edits.Utf16Edit
 pub type Tracker = tracker.Tracker
 
 // Returns the likeliest edit between two states of a field, or none if the text is the same.

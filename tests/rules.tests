@@ -1,6 +1,6 @@
 // The rules in NOTES.md about a single edit, tried on generated fields.
 
-import typist { Edit, Field, Span }
+import typist { Edit, Field, Span, Utf16Edit }
 
 import ./samples { Pieces, breaks, fields, joined, texts_of }
 
@@ -12,6 +12,9 @@ fn expect_rules(old_field: Field, new_field: Field) {
 
   expect old_field.text != new_field.text
   expect change.apply(old_field.text) == new_field.text
+
+  expect applied_in_utf16(change.to_utf16(old_field.text), old_field.text)
+    == new_field.text.to_utf16()
 
   old_breaks = breaks(old_field.text)
   new_breaks = breaks(new_field.text)
@@ -37,6 +40,12 @@ fn expect_rules(old_field: Field, new_field: Field) {
   } else if rivals.any(rival => leaves_alone(rival, was, now)) {
     expect change.label != :drag and leaves_alone(found, was, now)
   }
+}
+
+fn applied_in_utf16(change: Utf16Edit, text: Str) -> List<u16> {
+  var units = text.to_utf16()
+  units.remove_range(change.removed.start, change.removed.end)
+  units[..change.at] + change.inserted.to_utf16() + units[change.at..]
 }
 
 // What's taken out of the old text, and where the text that's put in ends up in the new.
