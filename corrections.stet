@@ -9,6 +9,9 @@ import ./splices { Splice, is_one_character }
 // Returns the correction that would explain the smallest splice, if there is one. A keyboard
 // replaces whole words, so it's usually wider.
 internal fn find(smallest: Splice, old_field: Field, new_field: Field) -> Splice? {
+  proved require smallest.fits_whole(old_field.text, new_field.text)
+  claim if result is some(splice) { splice.fits_whole(old_field.text, new_field.text) }
+
   taken = smallest.span_in(old_field.text).text_in(old_field.text)
   put = smallest.span_in(new_field.text).text_in(new_field.text)
   if not is_about_one_word(taken, put) { return none }
@@ -49,6 +52,9 @@ fn is_just_behind_caret(span: Span, field: Field) -> Bool {
 
 // Moves each end of the splice outward, if it cuts a word in either text.
 fn with_whole_words(splice: Splice, old_field: Field, new_field: Field) -> Splice {
+  proved require splice.fits_whole(old_field.text, new_field.text)
+  claim result.fits_whole(old_field.text, new_field.text)
+
   old_text = old_field.text
   new_text = new_field.text
   removed = splice.span_in(old_text)
@@ -71,6 +77,8 @@ fn with_whole_words(splice: Splice, old_field: Field, new_field: Field) -> Splic
 }
 
 fn is_inside_word(text: Str, at: Int) -> Bool {
+  proved require text.is_boundary(at)
+
   var head = text[..at], tail = text[at..]
   head.next_back() is some(left)
     and is_word_part(left)

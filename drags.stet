@@ -6,6 +6,9 @@ import ./field { Field, Span }
 import ./splices { splits_nothing }
 
 internal fn find(old_field: Field, new_field: Field) -> Edit? {
+  claim if result is some(drag) { drag.turns(old_field.text, new_field.text) }
+  claim if result is some(drag) { drag.keeps_characters_whole(old_field.text, new_field.text) }
+
   old_text = old_field.text
   new_text = new_field.text
   landing = try landing_of(old_field.selected(), new_field)
@@ -34,6 +37,9 @@ fn landing_of(dragged: Str, field: Field) -> Span? {
 
 // Many platforms take a space away with a dragged word, and add one where it lands.
 fn with_a_space(span: Span, text: Str) -> List<Span> {
+  proved require span.is_in(text)
+  claim every each_span in result { each_span.is_in(text) }
+
   var spans: List<Span> = [span]
   if text.slice(span.end, span.end + 1) == " " { spans.push(Span(span.start, span.end + 1)) }
   if text.slice(span.start - 1, span.start) == " " { spans.push(Span(span.start - 1, span.end)) }
@@ -43,6 +49,8 @@ fn with_a_space(span: Span, text: Str) -> List<Span> {
 // Whether the texts are the same apart from the two spans, which are in different places, and no
 // character is split where the text leaves or where it lands.
 fn is_move(old_text: Str, removed: Span, new_text: Str, added: Span) -> Bool {
+  proved require removed.is_in(old_text) and added.is_in(new_text)
+
   removed.start != added.start
     and without(old_text, removed) == without(new_text, added)
     and splits_nothing(old_text, removed)
@@ -53,5 +61,9 @@ fn is_move(old_text: Str, removed: Span, new_text: Str, added: Span) -> Bool {
 
 // The text between a span and the place that it moves to, which is counted without the span.
 fn passed_over(span: Span, to: Int) -> Span {
-  if to < span.start { Span(to, span.start) } else { Span(span.end, to + span.size()) }
+  proved require 0 <= span.start <= span.end
+    and Size.of(to) is not none
+    and Size.of(span.end) is not none
+
+  if to < span.start { Span(to, span.start) } else { Span(span.end, to + (span.end - span.start)) }
 }

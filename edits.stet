@@ -1,5 +1,7 @@
 // The answer that the package gives: what was taken out of a text, and what was put in.
 
+import unicode
+
 import ./field { BadSpan, Span }
 
 // What the person most likely did.
@@ -32,6 +34,10 @@ pub data Edit { label: Label, removed: Span, at: Int, inserted: Text }
 
 // Returns the text after the edit. It fails if the edit's positions don't fit this text.
 pub fn Edit.apply(self, text: Str) -> Text fails BadSpan {
+  claim every new_text: Text {
+    if @turns(text, new_text) { succeeds and result == new_text }
+  }
+
   var edited = @after_removal(text)
   edited.insert(@at, @inserted)
   edited
@@ -59,7 +65,35 @@ fn Edit.after_removal(self, text: Str) -> Text fails BadSpan {
 }
 
 internal fn without(text: Str, span: Span) -> Text {
-  require span.is_in(text)
+  proved require span.is_in(text)
 
   text[..span.start] + text[span.end..]
+}
+
+// Whether the edit fits the old text, and makes exactly the new one of it.
+pub spec fn Edit.turns(self, old_text: Str, new_text: Str) -> Bool {
+  end = @at + @inserted.size
+  @removed.is_in(old_text)
+    and 0 <= @at
+    and end <= new_text.size
+    and new_text.is_boundary(@at)
+    and new_text.is_boundary(end)
+    and new_text.bytes[@at..end] == @inserted.bytes
+    and old_text.bytes[..@removed.start] + old_text.bytes[@removed.end..]
+      == new_text.bytes[..@at] + new_text.bytes[end..]
+}
+
+// Whether the edit only cuts the two texts between characters. A drag also cuts the old text where
+// it lands.
+pub spec fn Edit.keeps_characters_whole(self, old_text: Str, new_text: Str) -> Bool {
+  landing = if @at <= @removed.start { @at } else { @at + @removed.end - @removed.start }
+  is_character_edge(old_text, @removed.start)
+    and is_character_edge(old_text, @removed.end)
+    and is_character_edge(old_text, landing)
+    and is_character_edge(new_text, @at)
+    and is_character_edge(new_text, @at + @inserted.size)
+}
+
+spec fn is_character_edge(text: Str, at: Int) -> Bool {
+  0 <= at <= text.size and unicode.grapheme_start(text, at) == at
 }

@@ -7,14 +7,12 @@ pub fn Span.new(start: Int, end: Int) -> Span { Span { start, end } }
 
 pub fn Span.caret(at: Int) -> Span { Span { start: at, end: at } }
 
-pub fn Span.size(self) -> Int { @end - @start }
-
 pub fn Span.is_empty(self) -> Bool { @start == @end }
 
 internal fn Span.covers(self, other: Span) -> Bool { @start <= other.start and other.end <= @end }
 
 internal fn Span.text_in(self, text: Str) -> Str {
-  require @is_in(text)
+  proved require @is_in(text)
 
   text[@start..@end]
 }
@@ -57,7 +55,7 @@ pub fn Field.from_utf16(take text: Text, selection: Span, composing: Span? = non
 
 // Makes a field with nothing being composed, from a selection that's known to fit.
 internal fn Field.settled(take text: Text, selection: Span) -> Field {
-  require selection.is_in(text)
+  proved require selection.is_in(text)
 
   Field { text, selection, composing: none }
 }

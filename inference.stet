@@ -9,6 +9,12 @@ import ./placement
 import ./splices { Splice }
 
 internal fn infer(old_field: Field, new_field: Field) -> Edit? {
+  claim (result is none) == (old_field.text == new_field.text)
+  claim if result is some(change) { change.turns(old_field.text, new_field.text) }
+  claim if result is some(change) {
+    change.keeps_characters_whole(old_field.text, new_field.text)
+  }
+
   if old_field.text == new_field.text { return none }
 
   if keystrokes.find(old_field, new_field) is some(splice) {
@@ -29,11 +35,12 @@ internal fn infer(old_field: Field, new_field: Field) -> Edit? {
 }
 
 fn edit_of(label: Label, splice: Splice, old_field: Field, new_field: Field) -> Edit {
-  whole = splice.with_whole_characters(old_field.text, new_field.text)
-  added = whole.span_in(new_field.text)
+  proved require splice.fits_whole(old_field.text, new_field.text)
+
+  added = splice.span_in(new_field.text)
   Edit {
     label,
-    removed: whole.span_in(old_field.text),
+    removed: splice.span_in(old_field.text),
     at: added.start,
     inserted: added.text_in(new_field.text),
   }

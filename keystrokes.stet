@@ -42,6 +42,10 @@ fn agrees(removed: Span, added: Span, was: Span, now: Span) -> Bool {
 
 // Labels a splice that `find` returned.
 internal fn label(splice: Splice, old_field: Field, new_field: Field) -> Label {
+  proved require splice.fits(old_field.text, new_field.text)
+  proved require splice.head <= new_field.selection.start
+    and new_field.text.is_boundary(splice.head)
+
   removed = splice.span_in(old_field.text)
   added = splice.span_in(new_field.text)
   if added.is_empty() { return deletion_label(removed, old_field.selection) }

@@ -6,6 +6,14 @@ import ./splices { Smallest, Splice }
 // Returns whichever of the smallest splices best explains the selections. A larger one could often
 // be stretched to reach both, but it would rewrite text that nobody touched.
 internal fn find(old_field: Field, new_field: Field) -> Splice {
+  claim result.fits_whole(old_field.text, new_field.text)
+
+  choose(old_field, new_field).with_whole_characters(old_field.text, new_field.text)
+}
+
+fn choose(old_field: Field, new_field: Field) -> Splice {
+  claim result.fits(old_field.text, new_field.text)
+
   Smallest { earliest, latest } = splices.smallest(old_field.text, new_field.text)
   if carries_selection(earliest, old_field, new_field) { return earliest }
   if carries_selection(latest, old_field, new_field) { return latest }

@@ -22,8 +22,15 @@ internal fn Splice.is_whole(self, old_text: Str, new_text: Str) -> Bool {
   splits_nothing(old_text, @span_in(old_text)) and splits_nothing(new_text, @span_in(new_text))
 }
 
+internal spec fn Splice.fits_whole(self, old_text: Str, new_text: Str) -> Bool {
+  @fits(old_text, new_text) and @is_whole(old_text, new_text)
+}
+
 // Returns the least that has to be replaced for the splice to split no character in either text.
 internal fn Splice.with_whole_characters(self, old_text: Str, new_text: Str) -> Splice {
+  proved require @fits(old_text, new_text)
+  claim result.fits_whole(old_text, new_text)
+
   Splice {
     head: whole_head(old_text, new_text, @head),
     tail: whole_tail(old_text, new_text, @tail),
@@ -35,6 +42,8 @@ internal fn Splice.with_whole_characters(self, old_text: Str, new_text: Str) -> 
 internal data Smallest { earliest: Splice, latest: Splice }
 
 internal fn smallest(old_text: Str, new_text: Str) -> Smallest {
+  claim result.earliest.fits(old_text, new_text) and result.latest.fits(old_text, new_text)
+
   head = whole_head(old_text, new_text, old_text.common_prefix(new_text).size)
   tail = whole_tail(old_text, new_text, old_text.common_suffix(new_text).size)
   shorter = min(old_text.size, new_text.size)
@@ -58,6 +67,9 @@ internal fn is_one_character(text: Str) -> Bool {
 }
 
 fn whole_head(old_text: Str, new_text: Str, limit: Size) -> Size {
+  claim result <= limit
+  claim is_between_characters(old_text, result) and is_between_characters(new_text, result)
+
   var head = limit
   while not (is_between_characters(old_text, head) and is_between_characters(new_text, head)) {
     head = min(unicode.grapheme_start(old_text, head), unicode.grapheme_start(new_text, head))
@@ -67,6 +79,10 @@ fn whole_head(old_text: Str, new_text: Str, limit: Size) -> Size {
 }
 
 fn whole_tail(old_text: Str, new_text: Str, limit: Size) -> Size {
+  claim result <= limit
+  claim is_between_characters(old_text, old_text.size - result)
+  claim is_between_characters(new_text, new_text.size - result)
+
   var tail = limit
   while not (is_between_characters(old_text, old_text.size - tail)
       and is_between_characters(new_text, new_text.size - tail)) {
@@ -79,6 +95,8 @@ fn whole_tail(old_text: Str, new_text: Str, limit: Size) -> Size {
 // Walks both texts forward until their characters line up. Half a flag pairs up all the flags
 // after it differently, and testing each position of such a run would take quadratic time.
 fn shorter_tail(old_text: Str, new_text: Str, tail: Size) -> Size {
+  claim result < tail
+
   var old_characters = characters_from(old_text, old_text.size - tail)
   var new_characters = characters_from(new_text, new_text.size - tail)
   loop {

@@ -8,17 +8,36 @@ import ./splices { Splice }
 
 // `committed` is the field as of the last edit that was reported, so it has the same text as an
 // editor that applies them all. `shown` is what the platform last reported.
-pub type Tracker { pub readonly committed: Field, shown: Field }
+pub type Tracker { pub readonly committed: Field, pub readonly shown: Field }
+  // The two differ only in what's being composed.
+  claim if @shown.composing is some(span) {
+    differs_only_in(span, @shown.text, @committed.text)
+  } else {
+    @shown.text == @committed.text
+  }
+  claim @committed.composing is none
 
 // All of the field's text counts as committed. Start a new tracker whenever the editor sets the
 // field's text itself.
 pub fn Tracker.new(take field: Field) -> Tracker {
+  claim result.committed.text == (old field).text and result.shown == old field
+
   Tracker { committed: Field.settled(field.text, field.selection), shown: field }
 }
 
 // Takes the field's latest state, and returns the edit to apply to the committed text, if there is
 // one. Call it when just the selection moves too, since the next edit is placed by it.
 pub fn Tracker.update(edit self, take field: Field) -> Edit? {
+  spec document = old @committed.text
+
+  claim if result is some(change) {
+    change.turns(document, @committed.text)
+      and change.keeps_characters_whole(document, @committed.text)
+  }
+
+  claim (result is none) == (@committed.text == document)
+  claim @shown == old field
+
   // Platforms often report one state twice.
   if field == @shown { return none }
 
@@ -36,6 +55,8 @@ pub fn Tracker.update(edit self, take field: Field) -> Edit? {
 // Abandons any composition, and returns what the field should be set back to. That includes any
 // selected text that the composition had replaced.
 pub fn Tracker.cancel(edit self) -> Field {
+  claim result == old @committed and @committed == result and @shown == result
+
   @shown = @committed
   @committed
 }
@@ -70,6 +91,8 @@ fn Tracker.settled_part(self, field: Field) -> Field? {
 // Whether the last composition was left as it stood, and this one is somewhere else. Keyboards
 // often report both at once.
 fn has_moved_on(shown: Field, field: Field, composing: Span) -> Bool {
+  proved require composing.is_in(field.text)
+
   previous = shown.composing else return false
   splice = around(composing, field.text)
   if previous.is_empty() or not splice.fits(shown.text, field.text) { return false }
@@ -91,14 +114,27 @@ fn Tracker.as_keyboard_left_it(self, field: Field) -> Field {
 
 // The splice that replaces just this span of the text.
 fn around(span: Span, text: Str) -> Splice {
+  proved require span.is_in(text)
+
   Splice { head: span.start, tail: text.size - span.end }
 }
 
 // Takes out whatever is both new and being composed. The rest of that span was there before.
 fn without_new_text(committed: Field, field: Field, composing: Span) -> Field {
+  proved require composing.is_in(field.text)
+
   change = infer(committed, field) else return field
   start = max(composing.start, change.at)
   end = min(composing.end, change.at + change.inserted.size)
   if start >= end { return field }
   Field.settled(without(field.text, Span(start, end)), Span.caret(start))
+}
+
+// Whether `other` is `text` with something else, or nothing, in place of the span.
+internal spec fn differs_only_in(span: Span, text: Str, other: Str) -> Bool {
+  tail = text.size - span.end
+  span.is_in(text)
+    and span.start + tail <= other.size
+    and other.bytes[..span.start] == text.bytes[..span.start]
+    and other.bytes[other.size - tail..] == text.bytes[span.end..]
 }

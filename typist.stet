@@ -2,6 +2,8 @@
 
 pub module
 
+must only panic explicitly
+
 import ./edits
 import ./field
 import ./inference

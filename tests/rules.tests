@@ -24,7 +24,12 @@ fn expect_rules(old_field: Field, new_field: Field) {
   expect (change.label == :drag) == (change.at != change.removed.start)
   if change.label == :drag {
     expect old_breaks.has(
-      change.at + if change.at > change.removed.start { change.removed.size() } else { 0 }
+      change.at
+        + if change.at > change.removed.start {
+          change.removed.end - change.removed.start
+        } else {
+          0
+        }
     )
   }
 

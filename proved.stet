@@ -1,0 +1,100 @@
+// The rules in NOTES.md, stated of the calls that users make. This file is only here for its
+// proofs.
+
+import ./edits { Edit }
+import ./field { Field, Span }
+import ./tracker { Tracker, differs_only_in }
+import ./typist { infer }
+
+pub proof fn an_edit_gives_exactly_the_new_text(old_field: Field, new_field: Field) {
+  claim if infer(old_field, new_field) is some(change) {
+    change.apply(old_field.text) == new_field.text and old_field.text != new_field.text
+  } else {
+    old_field.text == new_field.text
+  }
+}
+
+pub proof fn an_edit_splits_no_character(old_field: Field, new_field: Field) {
+  claim if infer(old_field, new_field) is some(change) {
+    change.keeps_characters_whole(old_field.text, new_field.text)
+  }
+}
+
+// Typing, pasting or deleting replaces the selection, or deletes text that touches the caret. It
+// then leaves the caret after whatever went in.
+spec fn is_keystroke(change: Edit, was: Span, now: Span) -> Bool {
+  deletes_at_caret = change.inserted.size == 0
+    and change.removed.start <= was.start
+    and was.start == was.end
+    and was.end <= change.removed.end
+  (change.removed == was or deletes_at_caret)
+    and change.at == change.removed.start
+    and now.start == change.at + change.inserted.size
+    and now.end == now.start
+}
+
+// However many other edits would give the same text, the one that was made is the one that's found.
+pub proof fn a_keystroke_is_found_where_it_was_made(
+  old_field: Field,
+  new_field: Field,
+  made: Edit,
+) {
+  require old_field.text != new_field.text
+  require made.turns(old_field.text, new_field.text)
+  require made.keeps_characters_whole(old_field.text, new_field.text)
+  require is_keystroke(made, old_field.selection, new_field.selection)
+  claim infer(old_field, new_field) is some(found)
+    and found.removed == made.removed
+    and found.at == made.at
+    and found.inserted == made.inserted
+}
+
+// An editor that applies every edit has the tracker's text, whatever the platform reports. That's
+// the field's text too, unless something is being composed.
+pub fn follow(first: Field, states: [Field], last: Field) -> Text {
+  claim succeeds
+  claim if succeeds and last.composing is none { result == last.text }
+
+  var tracker = Tracker(first), document = copy first.text
+  for state in states {
+    invariant document == tracker.committed.text
+
+    if tracker.update(state) is some(change) { document = change.apply(document) }
+  }
+
+  if tracker.update(last) is some(change) { document = change.apply(document) }
+  document
+}
+
+// Whether the field is composing something between the first `head` bytes of the text and its last
+// `tail` bytes.
+spec fn composes_between(field: Field, text: Str, head: Int, tail: Int) -> Bool {
+  field.composing is some(span)
+    and span.start == head
+    and span.end == field.text.size - tail
+    and differs_only_in(span, field.text, text)
+}
+
+// Returns every edit of one composition, of any length. There's none if it's canceled, and
+// otherwise just one, which comes at the end.
+pub fn compose(start: Field, head: Size, tail: Size, steps: [Field], ending: Field) -> List<Edit> {
+  proved require start.composing is none and ending.composing is none
+  proved require every step in steps { composes_between(step, start.text, head, tail) }
+  claim if ending.text == start.text {
+    result.size == 0
+  } else {
+    result.size == 1 and result[0].turns(start.text, ending.text)
+  }
+
+  var tracker = Tracker(start), changes = List<Edit>()
+  for step in steps {
+    invariant changes.size == 0 and tracker.committed.text == start.text
+    invariant tracker.shown.composing is none
+      or composes_between(tracker.shown, start.text, head, tail)
+
+    if tracker.update(step) is some(change) { changes.push(change) }
+  }
+
+  if tracker.update(ending) is some(change) { changes.push(change) }
+  changes
+}
