@@ -1,0 +1,50 @@
+// Runs each kind of edit on megabytes of the most repetitive text. A step that took quadratic time
+// would keep this from finishing.
+
+import typist { Field, Label, Span, Tracker }
+
+const repeats = 1_000_000
+
+data WrongEdit { name: Text }
+
+fn check(name: Str, states: [Field], label: Label, removed: Span) {
+  var tracker = Tracker(states[0]), document = copy states[0].text, found = List<(Label, Span)>()
+  started = Clock.monotonic()
+  for state in states[1..] {
+    change = tracker.update(state) else continue
+    document = change.apply(document)
+    found.push((change.label, change.removed))
+  }
+
+  Console.print("{name}: {document.size.with_commas()} bytes in {Clock.monotonic() - started}")
+  is_right = found == [(label, removed)] and document == states[states.size - 1].text
+  if not is_right { fail WrongEdit { name } }
+}
+
+fn at_end(text: Str) -> Field { Field(text, Span.caret(text.size)) }
+
+fn main() {
+  letters = "a".repeat(repeats)
+  middle = Span.caret(repeats)
+  start = Field(letters + letters, middle)
+  typed = Field("{letters}a{letters}", Span.caret(repeats + 1))
+  check("typing in a run", [start, typed], :typing, middle)
+
+  composing = Field("{letters}k{letters}", Span.caret(repeats + 1), Span(repeats, repeats + 1))
+  check("composing in a run", [start, composing, typed], :composition, middle)
+
+  misspelled = at_end("{letters}x{letters} ")
+  corrected = at_end("{letters}y{letters} ")
+  check("one long word", [misspelled, corrected], :correction, Span(0, 2 * repeats + 1))
+
+  dropped = Field("{letters}x", Span(repeats, repeats + 1))
+  check("a long drag", [Field("x{letters}", Span(0, 1)), dropped], :drag, Span(0, 1))
+
+  flags = "🇩🇪".repeat(repeats)
+  shifted = Field("🇸{flags}", Span.caret(4))
+  check("half a flag", [Field(flags, Span.caret(0)), shifted], :typing, Span(0, flags.size))
+
+  accented = "e" + "\u{301}".repeat(repeats)
+  piled_up = at_end(accented + "\u{301}")
+  check("one long character", [at_end(accented), piled_up], :typing, Span(0, accented.size))
+}
