@@ -28,8 +28,7 @@ pub type Label =
   | other
 
 // To apply an edit, delete `removed` from the old text, and then insert `inserted` at `at`. So `at`
-// is also where the inserted text starts in the new text.
-// Positions count UTF-8 bytes.
+// is also where the inserted text starts in the new text. Positions count UTF-8 bytes.
 pub data Edit { label: Label, removed: Span, at: Int, inserted: Text }
 
 // Returns the text after the edit. It fails if the edit's positions don't fit this text.
@@ -37,6 +36,9 @@ pub fn Edit.apply(self, text: Str) -> Text fails BadSpan {
   claim every new_text: Text {
     if @turns(text, new_text) { succeeds and result == new_text }
   }
+
+  claim never panics
+  claim terminates
 
   var edited = @after_removal(text)
   edited.insert(@at, @inserted)

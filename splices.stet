@@ -95,16 +95,21 @@ fn whole_tail(old_text: Str, new_text: Str, limit: Size) -> Size {
 // Walks both texts forward until their characters line up. Half a flag pairs up all the flags
 // after it differently, and testing each position of such a run would take quadratic time.
 fn shorter_tail(old_text: Str, new_text: Str, tail: Size) -> Size {
+  proved require tail > 0
   claim result < tail
 
   var old_characters = characters_from(old_text, old_text.size - tail)
   var new_characters = characters_from(new_text, new_text.size - tail)
-  loop {
+
+  // Each pass reads at least a byte, so both texts are used up by the last, and line up there.
+  for _ in 0..old_characters.rest.size + new_characters.rest.size {
     old_rest = old_characters.rest.size
     new_rest = new_characters.rest.size
     if old_rest == new_rest and old_rest < tail { return old_rest }
     _ = if old_rest >= new_rest { old_characters.next() } else { new_characters.next() }
   }
+
+  0
 }
 
 fn characters_from(text: Str, at: Int) -> unicode.Graphemes {

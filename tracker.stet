@@ -37,6 +37,8 @@ pub fn Tracker.update(edit self, take field: Field) -> Edit? {
 
   claim (result is none) == (@committed.text == document)
   claim @shown == old field
+  claim never panics
+  claim terminates
 
   // Platforms often report one state twice.
   if field == @shown { return none }

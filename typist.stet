@@ -19,4 +19,9 @@ pub type Tracker = tracker.Tracker
 
 // Returns the likeliest edit between two states of a field, or none if the text is the same.
 // It takes composing text for final, so use a Tracker to follow a live field.
-pub fn infer(old_field: Field, new_field: Field) -> Edit? { inference.infer(old_field, new_field) }
+pub fn infer(old_field: Field, new_field: Field) -> Edit? {
+  claim never panics
+  claim terminates
+
+  inference.infer(old_field, new_field)
+}
