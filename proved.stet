@@ -98,3 +98,59 @@ pub fn compose(start: Field, head: Size, tail: Size, steps: [Field], ending: Fie
   if tracker.update(ending) is some(change) { changes.push(change) }
   changes
 }
+
+// Whether the two reports differ in nothing but the selection.
+spec fn is_tap(field: Field, before: Field) -> Bool {
+  field.text == before.text and field.composing == before.composing
+}
+
+// While a change waits for its commit, taps give no edit. Whatever is reported next then gives just
+// what it would have without them.
+pub fn taps_change_no_edit(waiting: Tracker, taps: [Field], next: Field) -> Bool {
+  proved require waiting.shown.text != waiting.committed.text
+  proved require every tap in taps { is_tap(tap, waiting.shown) }
+  claim result
+
+  var tapped = copy waiting, untapped = copy waiting
+  for tap in taps {
+    if tapped.update(tap) is not none { return false }
+  }
+
+  tapped.update(next) == untapped.update(next)
+}
+
+// Whether the underline is gone, or has left a word for another.
+spec fn leaves_word(field: Field, before: Field) -> Bool {
+  field.composing is not some(other)
+    or (before.composing is some(word)
+      and not word.is_empty()
+      and (other.end <= word.start or word.end <= other.start))
+}
+
+// Returns the edit of a keystroke in underlined text, which is committed after any number of taps.
+pub fn type_and_tap(
+  underlined: Field,
+  made: Edit,
+  typed: Field,
+  taps: [Field],
+  ending: Field,
+) -> Edit? {
+  proved require underlined.text != typed.text
+  proved require made.turns(underlined.text, typed.text)
+  proved require made.keeps_characters_whole(underlined.text, typed.text)
+  proved require is_keystroke(made, underlined.selection, typed.selection)
+  proved require underlined.composing is some(word)
+    and not word.is_empty()
+    and composes_between(typed, underlined.text, word.start, underlined.text.size - word.end)
+  proved require every tap in taps { is_tap(tap, typed) }
+  proved require ending.text == typed.text and leaves_word(ending, typed)
+  claim result is some(found)
+    and found.removed == made.removed
+    and found.at == made.at
+    and found.inserted == made.inserted
+
+  var tracker = Tracker(underlined)
+  _ = tracker.update(typed)
+  for tap in taps { _ = tracker.update(tap) }
+  tracker.update(ending)
+}

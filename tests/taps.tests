@@ -1,6 +1,9 @@
 // Taps that move the caret or the selection while a composition waits for its commit.
 
+import typist { Edit, Field, Label, Span, Tracker }
+
 import ./notation { tracked }
+import ./samples { selections, texts_of }
 
 // Describes the edit that the last state gives, and expects none before it.
 fn at_commit(states: [Str]) -> Text {
@@ -52,4 +55,70 @@ test "changes in several places are one edit that spans them" {
   typed: List<Str> = ["a hel|o", "a <hel|o>", "a <hell|o>", "a <|hello>", "a <s|hello>"]
   expect at_commit(typed + ["a s|hello"]) == "composition: a (helo→shello)"
   expect at_commit(typed + ["a <shello|>", "a shello|"]) == "composition: a (helo→shello)"
+}
+
+fn pressed(label: Label, removed: Span, inserted: Str) -> Edit {
+  Edit { label, removed, at: removed.start, inserted }
+}
+
+// What each key would do at the selection, labeled as it should be in an underlined word.
+fn key_presses(text: Str, selection: Span) -> List<Edit> {
+  Span { start, end } = selection
+  var presses = ["o", "k"].map(letter => pressed(:composition, selection, letter))
+  if start < end {
+    presses.push(pressed(:deletion, selection, ""))
+  } else {
+    if start > 0 { presses.push(pressed(:backspace, Span(start - 1, end), "")) }
+    if end < text.size {
+      presses.push(pressed(:forward_delete, Span(start, end + 1), ""))
+    }
+  }
+
+  presses
+}
+
+// A tap may leave the underline alone, or move it anywhere.
+data Tap { selection: u8, underline: u8? }
+
+type Taps = List<Tap> where it.size <= 4
+
+fn picked(text: Str, pick: u8) -> Span {
+  spans = selections(text)
+  spans[Int(pick) % spans.size]
+}
+
+// Makes the edit in an underlined word, taps, commits, and types a letter where the last tap was.
+fn expect_found(word: Str, selection: Span, made: Edit, taps: Taps) {
+  text = made.apply(word)
+  var now = Span.caret(made.at + made.inserted.size), underline = Span(0, text.size)
+  var states: List<Field> = [
+    Field(word, selection, Span(0, word.size)),
+    Field(text, now, underline),
+  ]
+  for tap in taps {
+    now = picked(text, tap.selection)
+    if tap.underline is some(pick) { underline = picked(text, pick) }
+    states.push(Field(text, now, underline))
+  }
+
+  next = pressed(:typing, now, "x")
+  states.push(Field(text, now))
+  states.push(Field(next.apply(text), Span.caret(next.at + 1)))
+
+  var tracker = Tracker(Field(word, selection)), found = List<Edit>()
+  for state in states {
+    if tracker.update(state) is some(change) { found.push(change) }
+  }
+
+  expect found == [made, next]
+}
+
+test "any key in an underlined word is found where it was pressed, wherever I tap" (taps: Taps) {
+  for word in texts_of(["o", "k"], 3) {
+    for selection in selections(word) {
+      for made in key_presses(word, selection) {
+        if made.apply(word) != word { expect_found(word, selection, made, taps) }
+      }
+    }
+  }
 }
