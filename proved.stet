@@ -113,6 +113,9 @@ pub fn taps_change_no_edit(waiting: Tracker, taps: [Field], next: Field) -> Bool
 
   var tapped = copy waiting, untapped = copy waiting
   for tap in taps {
+    invariant tapped.committed == waiting.committed and is_tap(tapped.shown, waiting.shown)
+    invariant tapped.before_taps == waiting.before_taps
+
     if tapped.update(tap) is not none { return false }
   }
 
@@ -151,6 +154,13 @@ pub fn type_and_tap(
 
   var tracker = Tracker(underlined)
   _ = tracker.update(typed)
-  for tap in taps { _ = tracker.update(tap) }
+  for tap in taps {
+    invariant tracker.committed.text == underlined.text
+    invariant tracker.committed.selection == underlined.selection
+    invariant is_tap(tracker.shown, typed) and tracker.before_taps == typed.selection
+
+    _ = tracker.update(tap)
+  }
+
   tracker.update(ending)
 }

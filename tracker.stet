@@ -8,7 +8,12 @@ import ./splices { Splice }
 
 // `committed` is the field as of the last edit that was reported, so it has the same text as an
 // editor that applies them all. `shown` is what the platform last reported.
-pub type Tracker { pub readonly committed: Field, pub readonly shown: Field }
+pub type Tracker {
+  pub readonly committed: Field,
+  pub readonly shown: Field,
+  // Where the last change or commit left the selection. Taps since then say nothing about the edit.
+  internal readonly before_taps: Span,
+}
   // The two differ only in what's being composed.
   claim if @shown.composing is some(span) {
     differs_only_in(span, @shown.text, @committed.text)
@@ -16,13 +21,15 @@ pub type Tracker { pub readonly committed: Field, pub readonly shown: Field }
     @shown.text == @committed.text
   }
   claim @committed.composing is none
+  claim @before_taps.is_in(@shown.text)
 
 // All of the field's text counts as committed. Start a new tracker whenever the editor sets the
 // field's text itself.
 pub fn Tracker.new(take field: Field) -> Tracker {
   claim result.committed.text == (old field).text and result.shown == old field
 
-  Tracker { committed: Field.settled(field.text, field.selection), shown: field }
+  committed = Field.settled(field.text, field.selection)
+  Tracker { committed, before_taps: field.selection, shown: field }
 }
 
 // Takes the field's latest state, and returns the edit to apply to the committed text, if there is
@@ -43,6 +50,7 @@ pub fn Tracker.update(edit self, take field: Field) -> Edit? {
   // Platforms often report one state twice.
   if field == @shown { return none }
 
+  is_tap = @is_tap(field)
   var change: Edit? = none
   if @settled_part(field) is some(settled) {
     change = @edit_to(settled)
@@ -50,6 +58,7 @@ pub fn Tracker.update(edit self, take field: Field) -> Edit? {
     @committed = Field.settled(settled.text, selection)
   }
 
+  if change is not none or not is_tap { @before_taps = field.selection }
   @shown = field
   change
 }
@@ -60,6 +69,7 @@ pub fn Tracker.cancel(edit self) -> Field {
   claim result == old @committed and @committed == result and @shown == result
 
   @shown = @committed
+  @before_taps = @committed.selection
   @committed
 }
 
@@ -69,8 +79,17 @@ fn Tracker.has_provisional_input(self) -> Bool {
     or (@shown.composing == @committed.selection and not @committed.selection.is_empty())
 }
 
+// Whether the report only moves the selection. Some keyboards move the underline along with it, and
+// that counts too if a keystroke is waiting, since its place is already known.
+fn Tracker.is_tap(self, field: Field) -> Bool {
+  field.text == @shown.text
+    and (field.composing == @shown.composing or @after_keystroke(field) is not none)
+}
+
 fn Tracker.edit_to(self, settled: Field) -> Edit? {
-  var change = try infer(@committed, settled)
+  // What's committed just as it was last shown may have been tapped since it was typed.
+  ending = if settled == @shown { @without_taps() } else { settled }
+  var change = try infer(@committed, ending)
   if @has_provisional_input() and not change.inserted.is_empty() and change.label != :drag {
     change.label = :composition
   }
@@ -87,7 +106,7 @@ fn Tracker.settled_part(self, field: Field) -> Field? {
 
   if has_moved_on(@shown, field, composing) { return @shown }
   if around(composing, field.text).fits(@committed.text, field.text) { return none }
-  without_new_text(@committed, field, composing)
+  without_new_text(@committed, @after_keystroke(field) else field, composing)
 }
 
 // Whether the last composition was left as it stood, and this one is somewhere else. Keyboards
@@ -108,11 +127,18 @@ fn Tracker.as_keyboard_left_it(self, field: Field) -> Field {
   composing = @shown.composing else return field
   if not @has_provisional_input() { return field }
 
-  ending = if field.text == @shown.text { @shown } else { field }
-  if keystrokes.find(@committed, ending) is not none { return ending }
-  head = field.text.strip_suffix(@shown.text[composing.end..]) else return ending
+  if @after_keystroke(field) is some(typed) { return typed }
+  head = field.text.strip_suffix(@shown.text[composing.end..]) else return field
   Field.settled(field.text, Span.caret(head.size))
 }
+
+// Returns the field as it was when its text last changed, if typing or deleting explains that.
+fn Tracker.after_keystroke(self, field: Field) -> Field? {
+  typed = if field.text == @shown.text { @without_taps() } else { field }
+  if keystrokes.find(@committed, typed) is none { none } else { typed }
+}
+
+fn Tracker.without_taps(self) -> Field { Field.settled(@shown.text, @before_taps) }
 
 // The splice that replaces just this span of the text.
 fn around(span: Span, text: Str) -> Splice {

@@ -28,6 +28,13 @@ test "a deletion keeps its place and its label after taps" {
     == "forward_delete: a b(o→)ok"
 }
 
+test "a tap may move the underline too" {
+  typed: List<Str> = ["a bo|ok", "a <bo|>ok", "a <boo|>ok"]
+  expect at_commit(typed + ["a <boook|>", "a boook|"]) == "composition: a bo(→o)ok"
+  expect at_commit(typed + ["a <b|>oook"]) == "composition: a bo(→o)ok"
+  expect at_commit(["x a|", "x <a|>", "x <|>", "<x|> "]) == "backspace: x (a→)"
+}
+
 test "what comes after the commit is placed by the tap" {
   tapped: List<Str> = ["a bo|ok", "a <bo|ok>", "a <boo|ok>", "a <booo|k>"]
   expect at_commit(tapped + ["a booo|k"]) == "composition: a bo(→o)ok"
