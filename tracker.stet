@@ -18,7 +18,7 @@ pub type Tracker {
   claim if @shown.composing is some(span) {
     differs_only_in(span, @shown.text, @committed.text)
   } else {
-    @shown.text == @committed.text
+    @shown.text == @committed.text and @shown.selection == @committed.selection
   }
   claim @committed.composing is none
   claim @before_taps.is_in(@shown.text)
@@ -44,6 +44,12 @@ pub fn Tracker.update(edit self, take field: Field) -> Edit? {
 
   claim (result is none) == (@committed.text == document)
   claim @shown == old field
+
+  // The next edit is placed by where the selection really is, and not where it was before any taps.
+  claim if result is not none and @committed.text == @shown.text {
+    @committed.selection == @shown.selection
+  }
+
   claim never panics
   claim terminates
 

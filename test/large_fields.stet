@@ -33,6 +33,10 @@ fn main() {
   composing = Field("{letters}k{letters}", Span.caret(repeats + 1), Span(repeats, repeats + 1))
   check("composing in a run", [start, composing, typed], :composition, middle)
 
+  word = Span(0, typed.text.size)
+  taps = [repeats + 1, 0, word.end, 7].map(at => Field(typed.text, Span.caret(at), word))
+  check("taps in a run", [start][..] + taps + [at_end(typed.text)], :composition, middle)
+
   misspelled = at_end("{letters}x{letters} ")
   corrected = at_end("{letters}y{letters} ")
   check("one long word", [misspelled, corrected], :correction, Span(0, 2 * repeats + 1))
