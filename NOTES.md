@@ -1,9 +1,8 @@
 # Notes
 
 ## Open questions about the spec
-- **Is a character a code point, or what a person sees?** We take it to be what a person sees (a grapheme cluster). So typing an accent onto `e` replaces the `e` with `é`, and is still labeled typing.
-- **What if a canceled composition had begun over selected text, and the platform doesn't put that text back?** "Leaves no edit behind" and "turns the old text into exactly the new" can't both hold. We report the deletion of the selection, since the editor's copy would otherwise be wrong from then on.
-- **Is typing `a` over a selected `a` an edit?** It looks just like pressing the right arrow, so we say that it isn't.
+- **Should an edit that spans several changes be as narrow as it can be?** If I type the missing `l` into an underlined `helo`, tap at its end and commit with a space, the edit replaces the whole word. We keep that, since it changes text in two places and the edit does span them.
+- **If a keyboard commits text and starts composing after it in one report, where was the selection?** We take the last one reported. If that was still in or around the committed text, as in `<[今日]>` and then `今日<は|>`, the second edit can rewrite that text too.
 
 ## Rules that must always hold
 1. Applying the edit to the old text gives exactly the new text, and there's no edit if the text is the same.
@@ -12,8 +11,12 @@
 4. What I'm still composing isn't reported, and it becomes one edit when I commit it.
 5. A composition that I cancel leaves no edit behind.
 6. An editor that applies every edit has the same text as the field whenever nothing is being composed.
+7. What I type or delete in an underlined word is reported where I did it, wherever I tap before it's committed.
 
 ## Other rules that a user would notice
+- A character is what a person sees (a grapheme cluster). So typing an accent onto `e` replaces the `e` with `é`, and is still labeled typing.
+- Typing `a` over a selected `a` is no edit.
+- If a canceled composition cost the selected text, that deletion is reported.
 - An edit agrees with both selections if it's made at the old one and leaves the new one, if it drags the selected text, or if it's elsewhere and the selection stays with its text.
 - If no edit agrees, the smallest is reported, as near to the new selection as it can be. It's never stretched to reach a caret.
 - Changes in several places at once are one edit that spans them all, unless they're a drag.
@@ -22,6 +25,8 @@
 - A drag may lose or gain one space at each of its two places. If the platform reports it in two steps, it's two edits.
 - A selection may be given backward, and a caret may be between the code points of one character.
 - Underlining text that's already there isn't an edit. A change to underlined text, or a backspace that starts the underlining, waits for the commit.
+- Once a composition's text has changed for the last time, moving the caret or the selection has no bearing on its edit. What I do next is placed by where my selection really is.
+- A tap that moves the underline too has no bearing either, if what's waiting was typed or deleted at the selection.
 - A committed composition that only removes text is labeled as that kind of deletion.
 - If a keyboard commits part of its input and goes on composing the rest, the committed part is an edit of its own.
 - A tracker that starts during a composition takes all of the field's text as committed.
