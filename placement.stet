@@ -1,5 +1,7 @@
 // Places a change that wasn't made at the selection, such as an undo or a drop from another window.
 
+import unicode
+
 import ./field { Field, Span }
 import ./splices { Smallest, Splice }
 
@@ -19,8 +21,10 @@ fn choose(old_field: Field, new_field: Field) -> Splice {
   if carries_selection(latest, old_field, new_field) { return latest }
 
   // An undo or a drop leaves the selection at the end of what it changed, so slide toward that.
+  // A splice that stopped inside a character would have to be widened at both of its ends.
+  end = unicode.grapheme_start(new_field.text, new_field.selection.end)
   growth = max(new_field.text.size - old_field.text.size, 0)
-  head = (new_field.selection.end - growth).clamp(earliest.head, latest.head)
+  head = (end - growth).clamp(earliest.head, latest.head)
   Splice { head, tail: latest.head + latest.tail - head }
 }
 

@@ -17,3 +17,8 @@ test "a caret that jumps doesn't stretch the edit" {
 test "a splice doesn't slide into the middle of a flag" {
   expect inferred("|x🇩🇰 y", "x🇩🇪🇩🇰 y|") == "other: x(→🇩🇪)🇩🇰 y"
 }
+
+test "a caret inside a character doesn't widen the edit" {
+  expect inferred("|👩\u{301}👩\u{301}", "👩|\u{301}") == "other: (👩\u{301}→)👩\u{301}"
+  expect inferred("|x किकि", "x किक|िकि") == "other: x (→कि)किकि"
+}

@@ -42,9 +42,29 @@ fn expect_rules(old_field: Field, new_field: Field) {
   if not is_still_selected
       and rivals.first_where(rival => is_made_at(rival, was, now)) is some(rival) {
     expect found == rival
-  } else if rivals.any(rival => leaves_alone(rival, was, now)) {
+    return
+  }
+
+  is_carried = rivals.any(rival => leaves_alone(rival, was, now))
+  if is_carried {
     expect change.label != :drag and leaves_alone(found, was, now)
   }
+
+  if change.label is :drag | :correction { return }
+
+  expect found.size() == rivals.map(rival => rival.size()).min()
+  if not is_carried {
+    // An undo or a drop leaves the selection at the end of what it changed.
+    for rival in rivals.filter(rival => rival.size() == found.size()) {
+      expect characters_between(new_breaks, found.added.end, now.end)
+        <= characters_between(new_breaks, rival.added.end, now.end)
+    }
+  }
+}
+
+// Part of a character counts as one.
+fn characters_between(text_breaks: [Int], a: Int, b: Int) -> Int {
+  if a == b { 0 } else { 1 + text_breaks.count(at => min(a, b) < at < max(a, b)) }
 }
 
 fn applied_in_utf16(change: Utf16Edit, text: Str) -> List<u16> {
@@ -55,6 +75,8 @@ fn applied_in_utf16(change: Utf16Edit, text: Str) -> List<u16> {
 
 // What's taken out of the old text, and where the text that's put in ends up in the new.
 data Replacement { removed: Span, added: Span }
+
+fn Replacement.size(self) -> Int { @removed.end - @removed.start + @added.end - @added.start }
 
 fn added_by(change: Edit) -> Span { Span(change.at, change.at + change.inserted.size) }
 
@@ -121,5 +143,17 @@ test "the rules hold for every pair of short fields" {
   all_fields = texts_of(alphabet, 3).flat_map(text => fields(text))
   for old_field in all_fields {
     for new_field in all_fields { expect_rules(old_field, new_field) }
+  }
+}
+
+// Drawn texts seldom repeat a character of several code points, where an edit can slide.
+test "the rules hold when a run of one character grows or shrinks" {
+  character = each("a", "e\u{301}", "🇩🇪", "\r\n", "👩\u{200d}👩")
+  (head, tail) = each(("", ""), ("b", " b"))
+  for short in fields(head + character.repeat(2) + tail) {
+    for long in fields(head + character.repeat(3) + tail) {
+      expect_rules(short, long)
+      expect_rules(long, short)
+    }
   }
 }
