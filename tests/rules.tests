@@ -1,8 +1,9 @@
 // The rules in NOTES.md about a single edit, tried on generated fields.
 
-import typist { Edit, Field, Span, Utf16Edit }
+import typist { Edit, Field, Label, Span, Utf16Edit }
+import unicode
 
-import ./samples { Pieces, breaks, fields, joined, texts_of }
+import ./samples { Pieces, breaks, code_point_breaks, fields, joined, texts_of }
 
 fn expect_rules(old_field: Field, new_field: Field) {
   change = typist.infer(old_field, new_field) else {
@@ -21,45 +22,91 @@ fn expect_rules(old_field: Field, new_field: Field) {
   expect old_breaks.has(change.removed.start) and old_breaks.has(change.removed.end)
   expect new_breaks.has(change.at) and new_breaks.has(change.at + change.inserted.size)
 
+  expect_label(change, old_field, new_field)
+  expect_place(change, old_field, new_field)
+}
+
+fn expect_label(change: Edit, old_field: Field, new_field: Field) {
   expect (change.label == :drag) == (change.at != change.removed.start)
-  if change.label == :drag {
-    expect old_breaks.has(
-      change.at
-        + if change.at > change.removed.start {
-          change.removed.end - change.removed.start
-        } else {
-          0
-        }
-    )
+
+  // A key may add or remove just part of a character.
+  candidates = every_replacement(old_field.text, new_field.text, code_point_breaks)
+  if keystroke_among(candidates, old_field, new_field) is some(keystroke) {
+    expect change.label == label_of(keystroke, old_field.selection, new_field)
+  } else {
+    expect change.label is :drag | :correction | :other
+  }
+}
+
+fn label_of(keystroke: Replacement, was: Span, new_field: Field) -> Label {
+  Replacement { removed, added } = keystroke
+  if added.is_empty() {
+    if not was.is_empty() or removed.start < was.start < removed.end { return :deletion }
+    return if removed.start < was.start { :backspace } else { :forward_delete }
   }
 
-  rivals = every_replacement(old_field.text, new_field.text)
+  typed = new_field.text[added.start..new_field.selection.start]
+  if unicode.grapheme_count(typed) == 1 { return :typing }
+  if was.is_empty() { :paste } else { :replacement }
+}
+
+fn expect_place(change: Edit, old_field: Field, new_field: Field) {
+  rivals = every_replacement(old_field.text, new_field.text, breaks)
   found = Replacement { removed: change.removed, added: added_by(change) }
-  was = old_field.selection
-  now = new_field.selection
-  is_still_selected =
-    not was.is_empty() and old_field.text[was.start..was.end] == new_field.text[now.start..now.end]
-  if not is_still_selected
-      and rivals.first_where(rival => is_made_at(rival, was, now)) is some(rival) {
-    expect found == rival
+  if keystroke_among(rivals, old_field, new_field) is some(keystroke) {
+    expect found == keystroke
     return
   }
 
+  was = old_field.selection
+  now = new_field.selection
   is_carried = rivals.any(rival => leaves_alone(rival, was, now))
   if is_carried {
     expect change.label != :drag and leaves_alone(found, was, now)
   }
 
-  if change.label is :drag | :correction { return }
+  least = rivals.map(rival => rival.size()).min()
+  smallest = rivals.filter(rival => rival.size() == least)
+  if change.label == :drag {
+    expect_drag(change, old_field, new_field)
+  } else if change.label == :correction {
+    expect is_carried or now == Span.caret(found.added.end)
+    expect smallest.any(rival => is_widened_within_words(found, rival, old_field.text))
+  } else {
+    expect smallest.has(found)
 
-  expect found.size() == rivals.map(rival => rival.size()).min()
-  if not is_carried {
     // An undo or a drop leaves the selection at the end of what it changed.
-    for rival in rivals.filter(rival => rival.size() == found.size()) {
-      expect characters_between(new_breaks, found.added.end, now.end)
-        <= characters_between(new_breaks, rival.added.end, now.end)
-    }
+    new_breaks = breaks(new_field.text)
+    distances = smallest.map(rival => characters_between(new_breaks, rival.added.end, now.end))
+    expect is_carried or characters_between(new_breaks, found.added.end, now.end) == distances.min()
   }
+}
+
+// Only the selected text moves, give or take a space, and it lands between characters.
+fn expect_drag(change: Edit, old_field: Field, new_field: Field) {
+  Edit { removed, at, inserted, .. } = change
+  was = old_field.selection
+  dragged = old_field.text[was.start..was.end]
+  forms: List<Text> = [dragged, " {dragged}", "{dragged} "]
+  expect not dragged.is_empty() and forms.has(inserted)
+  expect removed.start <= was.start and was.end <= removed.end
+  expect forms.has(old_field.text[removed.start..removed.end])
+  expect at <= new_field.selection.start and new_field.selection.end <= at + inserted.size
+
+  landing = if at > removed.start { at + removed.end - removed.start } else { at }
+  expect breaks(old_field.text).has(landing)
+}
+
+// Whether `wide` takes in all of `narrow`, and beyond that no character that ends a word.
+fn is_widened_within_words(wide: Replacement, narrow: Replacement, old_text: Str) -> Bool {
+  before = old_text.slice(wide.removed.start, narrow.removed.start) else return false
+  after = old_text.slice(narrow.removed.end, wide.removed.end) else return false
+  [before, after].all(extra => unicode.graphemes(extra).all(is_in_word))
+}
+
+// An accent is part of a word, whatever it's on.
+fn is_in_word(character: Str) -> Bool {
+  character.has('a') or character.has('b') or character.contains("\u{301}")
 }
 
 // Part of a character counts as one.
@@ -80,10 +127,14 @@ fn Replacement.size(self) -> Int { @removed.end - @removed.start + @added.end - 
 
 fn added_by(change: Edit) -> Span { Span(change.at, change.at + change.inserted.size) }
 
-// Tries every way to turn one text into the other that splits no character.
-fn every_replacement(old_text: Str, new_text: Str) -> List<Replacement> {
-  old_breaks = breaks(old_text)
-  new_breaks = breaks(new_text)
+// Tries every way to turn one text into the other that only cuts them at their breaks.
+fn every_replacement(
+  old_text: Str,
+  new_text: Str,
+  breaks_of: fn(Str) -> List<Int>,
+) -> List<Replacement> {
+  old_breaks = breaks_of(old_text)
+  new_breaks = breaks_of(new_text)
   var found = List<Replacement>()
   for start in old_breaks {
     for end in old_breaks {
@@ -99,6 +150,15 @@ fn every_replacement(old_text: Str, new_text: Str) -> List<Replacement> {
   }
 
   found
+}
+
+fn keystroke_among(candidates: [Replacement], old_field: Field, new_field: Field) -> Replacement? {
+  was = old_field.selection
+  now = new_field.selection
+  is_still_selected =
+    not was.is_empty() and old_field.text[was.start..was.end] == new_field.text[now.start..now.end]
+  if is_still_selected { return none }
+  candidates.first_where(candidate => is_made_at(candidate, was, now))
 }
 
 // Whether a person with the selection `was` could make the replacement, and be left with `now`.

@@ -48,6 +48,15 @@ pub fn breaks(text: Str) -> List<Int> {
   offsets
 }
 
+pub fn code_point_breaks(text: Str) -> List<Int> {
+  var offsets = List<Int>()
+  for at in 0..=text.size {
+    if text.is_boundary(at) { offsets.push(at) }
+  }
+
+  offsets
+}
+
 // Every text of at most `limit` pieces.
 pub fn texts_of(pieces: [Str], limit: Int) -> List<Text> {
   var texts: List<Text> = [""]
