@@ -1,7 +1,9 @@
 // The rules in NOTES.md, stated of the calls that users make. This file is only here for its
 // proofs.
 
-import ./edits { Edit }
+import unicode
+
+import ./edits { Edit, Label }
 import ./field { Field, Span }
 import ./tracker { Tracker, differs_only_in }
 import ./typist { infer }
@@ -33,6 +35,17 @@ spec fn is_keystroke(change: Edit, was: Span, now: Span) -> Bool {
     and now.end == now.start
 }
 
+spec fn keystroke_label(change: Edit, was: Span) -> Label {
+  if change.inserted.size == 0 {
+    if was.start == was.end and was.start == change.removed.end { return :backspace }
+    if was.start == was.end and was.start == change.removed.start { return :forward_delete }
+    return :deletion
+  }
+
+  if unicode.first_graphemes(change.inserted, 1).size == change.inserted.size { return :typing }
+  if was.start == was.end { :paste } else { :replacement }
+}
+
 // However many other edits would give the same text, the one that was made is the one that's found.
 pub proof fn a_keystroke_is_found_where_it_was_made(
   old_field: Field,
@@ -47,6 +60,7 @@ pub proof fn a_keystroke_is_found_where_it_was_made(
     and found.removed == made.removed
     and found.at == made.at
     and found.inserted == made.inserted
+  claim infer(old_field, new_field)?.label == keystroke_label(made, old_field.selection)
 }
 
 // An editor that applies every edit has the tracker's text, whatever the platform reports. That's
