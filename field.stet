@@ -1,5 +1,7 @@
 // What a platform reports about a text field at one moment.
 
+part proofs/field
+
 // A stretch of text, from `start` up to but not including `end`. An empty one is a caret.
 pub data Span { start: Int, end: Int }
 
@@ -40,6 +42,15 @@ pub type Field {
 
 // A span's ends may come in either order, as they do when someone selects backward.
 pub fn Field.new(take text: Text, selection: Span, composing: Span? = none) -> Field fails BadSpan {
+  claim succeeds
+    == (ordered(selection).is_in(old text)
+      and (composing is not some(span) or ordered(span).is_in(old text)))
+  claim if succeeds {
+    result.text == old text and result.selection == ordered(selection)
+  }
+
+  claim if succeeds { result.composing == composing.map(span => ordered(span)) }
+
   checked_selection = checked(selection, text)
   checked_composing = if composing is some(span) { checked(span, text) } else { none }
   Field { text, selection: checked_selection, composing: checked_composing }
@@ -48,6 +59,22 @@ pub fn Field.new(take text: Text, selection: Span, composing: Span? = none) -> F
 // Takes positions that count UTF-16 code units, as they do in a browser, on Android and on iOS.
 pub fn Field.from_utf16(take text: Text, selection: Span, composing: Span? = none) -> Field
     fails BadSpan {
+  claim succeeds
+    == (fits_utf16(selection, old text)
+      and (composing is not some(span) or fits_utf16(span, old text)))
+  claim if succeeds {
+    result.text == old text and is_same_span(result.selection, selection, old text)
+  }
+
+  claim if succeeds { (result.composing is none) == (composing is none) }
+  claim if succeeds and composing is some(units) and result.composing is some(bytes) {
+    is_same_span(bytes, units, old text)
+  }
+
+  claim never panics
+  claim terminates
+
+  proof units_keep_order(text)
   selection_in_bytes = in_bytes(selection, text)
   composing_in_bytes = if composing is some(span) { in_bytes(span, text) } else { none }
   Field(text, selection_in_bytes, composing_in_bytes)
@@ -65,9 +92,9 @@ internal fn Field.selected(self) -> Str { @selection.text_in(@text) }
 // A position is allowed between the code points of one character, since keyboards for Indic
 // scripts put the caret there.
 fn checked(span: Span, text: Str) -> Span fails BadSpan {
-  ordered = Span(min(span.start, span.end), max(span.start, span.end))
-  if not ordered.is_in(text) { fail BadSpan { span } }
-  ordered
+  forward = Span(min(span.start, span.end), max(span.start, span.end))
+  if not forward.is_in(text) { fail BadSpan { span } }
+  forward
 }
 
 fn in_bytes(span: Span, text: Str) -> Span fails BadSpan {
@@ -78,11 +105,47 @@ fn in_bytes(span: Span, text: Str) -> Span fails BadSpan {
 
 // Returns none for a position outside the text, or between the halves of a surrogate pair.
 fn byte_offset(text: Str, units: Int) -> Int? {
+  claim if result is some(at) { is_same_place(at, units, text) }
+  claim every at in 0..=text.size {
+    if is_same_place(at, units, text) { result == at }
+  }
+
+  proof units_keep_order(text)
   var rest = text, units_left = units
   while units_left > 0 {
+    invariant rest.size <= text.size and rest.bytes == text.bytes[text.size - rest.size..]
+    invariant is_same_place(text.size - rest.size, units - units_left, text)
+    invariant every at in 0..text.size - rest.size { not is_same_place(at, units, text) }
+
+    proof if rest.size > 0 { units_of_next_code_point(text, text.size - rest.size) }
     char = try rest.next_char()
     units_left -= if Int(char) > 0xffff { 2 } else { 1 }
   }
 
   if units_left == 0 { text.size - rest.size } else { none }
+}
+
+spec fn ordered(span: Span) -> Span {
+  if span.start <= span.end { span } else { Span { start: span.end, end: span.start } }
+}
+
+spec fn units_before(at: Int, text: Str) -> Int {
+  require 0 <= at <= text.size
+
+  utf16_of_utf8(text.bytes[..at]).size
+}
+
+// Whether the text's first `bytes` bytes are whole code points, which take `units` units in UTF-16.
+spec fn is_same_place(bytes: Int, units: Int, text: Str) -> Bool {
+  text.is_boundary(bytes) and units_before(bytes, text) == units
+}
+
+spec fn is_same_span(bytes: Span, units: Span, text: Str) -> Bool {
+  is_same_place(bytes.start, ordered(units).start, text)
+    and is_same_place(bytes.end, ordered(units).end, text)
+}
+
+spec fn fits_utf16(span: Span, text: Str) -> Bool {
+  (any at in 0..=text.size { is_same_place(at, span.start, text) })
+    and (any at in 0..=text.size { is_same_place(at, span.end, text) })
 }
