@@ -2,7 +2,7 @@
 
 import unicode
 
-import ./field { BadSpan, Span }
+import ./field { BadSpan, Span, is_same_place }
 
 // What the person most likely did.
 pub type Label =
@@ -50,6 +50,19 @@ pub data Utf16Edit { label: Label, removed: Span, at: Int, inserted: Text }
 
 // Takes the text from before the edit. It fails if the edit's positions don't fit that text.
 pub fn Edit.to_utf16(self, text: Str) -> Utf16Edit fails BadSpan {
+  claim if succeeds { result.label == @label and result.inserted == @inserted }
+  claim if succeeds {
+    is_same_place(@removed.start, result.removed.start, text)
+      and is_same_place(@removed.end, result.removed.end, text)
+  }
+
+  claim every new_text: Text {
+    if @turns(text, new_text) { succeeds and is_same_place(@at, result.at, new_text) }
+  }
+
+  claim never panics
+  claim terminates
+
   rest = @after_removal(text)
   Utf16Edit {
     label: @label,

@@ -129,14 +129,14 @@ spec fn ordered(span: Span) -> Span {
   if span.start <= span.end { span } else { Span { start: span.end, end: span.start } }
 }
 
-spec fn units_before(at: Int, text: Str) -> Int {
+internal spec fn units_before(at: Int, text: Str) -> Int {
   require 0 <= at <= text.size
 
   utf16_of_utf8(text.bytes[..at]).size
 }
 
 // Whether the text's first `bytes` bytes are whole code points, which take `units` units in UTF-16.
-spec fn is_same_place(bytes: Int, units: Int, text: Str) -> Bool {
+internal spec fn is_same_place(bytes: Int, units: Int, text: Str) -> Bool {
   text.is_boundary(bytes) and units_before(bytes, text) == units
 }
 

@@ -3,7 +3,7 @@
 
 import unicode
 
-import ./edits { Edit, Label }
+import ./edits { Edit, Label, Utf16Edit }
 import ./field { Field, Span }
 import ./tracker { Tracker, differs_only_in }
 import ./typist { infer }
@@ -20,6 +20,44 @@ pub proof fn an_edit_splits_no_character(old_field: Field, new_field: Field) {
   claim if infer(old_field, new_field) is some(change) {
     change.keeps_characters_whole(old_field.text, new_field.text)
   }
+}
+
+// Whether the edit fits the old code units, and makes exactly the new ones of them.
+spec fn turns_units(change: Utf16Edit, old_units: [u16], new_units: [u16]) -> Bool {
+  if not 0 <= change.removed.start <= change.removed.end <= old_units.size { return false }
+  rest = old_units[..change.removed.start] + old_units[change.removed.end..]
+  0 <= change.at <= rest.size
+    and rest[..change.at] + utf16_of_utf8(change.inserted) + rest[change.at..] == new_units
+}
+
+// This is what an editor in a browser, on Android or on iOS does with an edit.
+pub proof fn an_edit_gives_the_same_text_in_utf16(change: Edit, old_text: Str, new_text: Text) {
+  require change.turns(old_text, new_text)
+  claim turns_units(change.to_utf16(old_text), utf16_of_utf8(old_text), utf16_of_utf8(new_text))
+
+  spec end = change.at + change.inserted.size
+  units_around(old_text, change.removed.start, change.removed.end)
+  units_around(new_text, change.at, end)
+}
+
+// A text's code units are those of its three parts, and the outer two can be joined.
+proof fn units_around(text: Str, start: Int, end: Int) {
+  require text.is_boundary(start) and text.is_boundary(end) and start <= end
+
+  spec head = text.bytes[..start]
+  spec middle = text.bytes[start..end]
+  spec tail = text.bytes[end..]
+  claim utf16_of_utf8(text.bytes[..end]) == utf16_of_utf8(head) + utf16_of_utf8(middle)
+  claim utf16_of_utf8(text) == utf16_of_utf8(head) + utf16_of_utf8(middle) + utf16_of_utf8(tail)
+  claim utf16_of_utf8(head + tail) == utf16_of_utf8(head) + utf16_of_utf8(tail)
+
+  utf8_chars_cut(text.bytes, start)
+  utf8_chars_cut(text.bytes, end)
+  prove text.bytes[..end] == head + middle
+  prove text.bytes == text.bytes[..end] + tail
+  utf16_join(head, middle)
+  utf16_join(text.bytes[..end], tail)
+  utf16_join(head, tail)
 }
 
 // Typing, pasting or deleting replaces the selection, or deletes text that touches the caret. It
