@@ -13,6 +13,8 @@ pub fn Span.is_empty(self) -> Bool { @start == @end }
 
 internal fn Span.covers(self, other: Span) -> Bool { @start <= other.start and other.end <= @end }
 
+internal fn Span.touches(self, other: Span) -> Bool { @start <= other.end and other.start <= @end }
+
 internal fn Span.text_in(self, text: Str) -> Str {
   proved require @is_in(text)
 

@@ -34,7 +34,7 @@ internal fn infer(old_field: Field, new_field: Field) -> Edit? {
   edit_of(:other, smallest, old_field, new_field)
 }
 
-fn edit_of(label: Label, splice: Splice, old_field: Field, new_field: Field) -> Edit {
+internal fn edit_of(label: Label, splice: Splice, old_field: Field, new_field: Field) -> Edit {
   proved require splice.fits_whole(old_field.text, new_field.text)
 
   added = splice.span_in(new_field.text)

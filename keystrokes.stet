@@ -56,7 +56,7 @@ internal fn label(splice: Splice, old_field: Field, new_field: Field) -> Label {
   if removed.is_empty() { :paste } else { :replacement }
 }
 
-fn deletion_label(removed: Span, was: Span) -> Label {
+internal fn deletion_label(removed: Span, was: Span) -> Label {
   if was == Span.caret(removed.end) { return :backspace }
   if was == Span.caret(removed.start) { :forward_delete } else { :deletion }
 }

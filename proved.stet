@@ -5,6 +5,7 @@ import unicode
 
 import ./edits { Edit, Label, Utf16Edit }
 import ./field { Field, Span }
+import ./keystrokes
 import ./tracker { Tracker, differs_only_in }
 import ./typist { infer }
 
@@ -157,7 +158,7 @@ spec fn is_tap(field: Field, before: Field) -> Bool {
 }
 
 // While a change waits for its commit, taps give no edit. Whatever is reported next then gives just
-// what it would have without them.
+// what it would have without them, unless it's one more key, which goes where the caret really is.
 pub fn taps_change_no_edit(waiting: Tracker, taps: [Field], next: Field) -> Bool {
   proved require waiting.shown.text != waiting.committed.text
   proved require every tap in taps { is_tap(tap, waiting.shown) }
@@ -166,12 +167,17 @@ pub fn taps_change_no_edit(waiting: Tracker, taps: [Field], next: Field) -> Bool
   var tapped = copy waiting, untapped = copy waiting
   for tap in taps {
     invariant tapped.committed == waiting.committed and is_tap(tapped.shown, waiting.shown)
-    invariant tapped.before_taps == waiting.before_taps
+    invariant tapped.before_taps == waiting.before_taps and tapped.touched == waiting.touched
 
     if tapped.update(tap) is not none { return false }
   }
 
+  if is_key(tapped.shown, next) or is_key(untapped.shown, next) { return true }
   tapped.update(next) == untapped.update(next)
+}
+
+fn is_key(before: Field, field: Field) -> Bool {
+  field.text != before.text and keystrokes.find(before, field) is not none
 }
 
 // Whether the underline is gone, or has left a word for another.
@@ -210,6 +216,9 @@ pub fn type_and_tap(
     invariant tracker.committed.text == underlined.text
     invariant tracker.committed.selection == underlined.selection
     invariant is_tap(tracker.shown, typed) and tracker.before_taps == typed.selection
+    invariant tracker.touched is some(touched)
+      and touched.splice.head == made.removed.start
+      and touched.splice.tail == underlined.text.size - made.removed.end
 
     _ = tracker.update(tap)
   }

@@ -5,6 +5,7 @@ import ./field { Field, Span }
 import ./inference { infer }
 import ./keystrokes
 import ./splices { Splice }
+import ./touched { Touched, infer_within }
 
 // `committed` is the field as of the last edit that was reported, so it has the same text as an
 // editor that applies them all. `shown` is what the platform last reported.
@@ -13,6 +14,8 @@ pub type Tracker {
   pub readonly shown: Field,
   // Where the last change or commit left the selection. Taps since then say nothing about the edit.
   internal readonly before_taps: Span,
+  // What keys have changed since the last edit. It's none if nothing has, or something else did.
+  internal readonly touched: Touched?,
 }
   // The two differ only in what's being composed.
   claim if @shown.composing is some(span) {
@@ -29,7 +32,7 @@ pub fn Tracker.new(take field: Field) -> Tracker {
   claim result.committed.text == (old field).text and result.shown == old field
 
   committed = Field.settled(field.text, field.selection)
-  Tracker { committed, before_taps: field.selection, shown: field }
+  Tracker { committed, before_taps: field.selection, touched: none, shown: field }
 }
 
 // Takes the field's latest state, and returns the edit to apply to the committed text, if there is
@@ -57,14 +60,16 @@ pub fn Tracker.update(edit self, take field: Field) -> Edit? {
   if field == @shown { return none }
 
   is_tap = @is_tap(field)
-  var change: Edit? = none
-  if @settled_part(field) is some(settled) {
-    change = @edit_to(settled)
+  var change: Edit? = none, touched = @touched_in(field)
+  if @settled_part(field, touched) is some(settled) {
+    change = @edit_to(settled, if settled.text == @shown.text { @touched } else { touched })
     selection = if settled.text == field.text { field.selection } else { settled.selection }
     @committed = Field.settled(settled.text, selection)
+    touched = Touched.by_one_key(@committed, field)
   }
 
   if change is not none or not is_tap { @before_taps = field.selection }
+  @touched = touched
   @shown = field
   change
 }
@@ -76,6 +81,7 @@ pub fn Tracker.cancel(edit self) -> Field {
 
   @shown = @committed
   @before_taps = @committed.selection
+  @touched = none
   @committed
 }
 
@@ -92,27 +98,45 @@ fn Tracker.is_tap(self, field: Field) -> Bool {
     and (field.composing == @shown.composing or @after_keystroke(field) is not none)
 }
 
-fn Tracker.edit_to(self, settled: Field) -> Edit? {
+// Returns what keys have changed once this report is counted, if keys explain all of it.
+fn Tracker.touched_in(self, field: Field) -> Touched? {
+  if field.text == @shown.text { return @touched }
+
+  if @touched is some(earlier) { return earlier.with_key(@shown, field) }
+  is_first = @shown.text == @committed.text and @shown.selection == @committed.selection
+  if is_first { Touched.by_one_key(@shown, field) } else { none }
+}
+
+fn Tracker.edit_to(self, settled: Field, touched: Touched?) -> Edit? {
   // What's committed just as it was last shown may have been tapped since it was typed.
   ending = if settled == @shown { @without_taps() } else { settled }
-  var change = try infer(@committed, ending)
-  if @has_provisional_input() and not change.inserted.is_empty() and change.label != :drag {
-    change.label = :composition
-  }
+  if not @has_provisional_input() { return infer(@committed, ending) }
 
+  var change = try infer_within(touched, @committed, ending)
+  if not change.inserted.is_empty() and change.label != :drag { change.label = :composition }
   change
 }
 
 // Returns the field without its provisional input, or none if all that changed is provisional.
-fn Tracker.settled_part(self, field: Field) -> Field? {
+fn Tracker.settled_part(self, field: Field, touched: Touched?) -> Field? {
   composing = field.composing else return @as_keyboard_left_it(field)
 
   // Android underlines whichever word the caret is in, which is no input at all.
   if field.text == @committed.text and field.text == @shown.text { return field }
 
+  // In repeated text, a cancel could pass for a commit that the next composition happens to undo.
+  if @is_back_at_start(field) { return field }
+
   if has_moved_on(@shown, field, composing) { return @shown }
   if around(composing, field.text).fits(@committed.text, field.text) { return none }
-  without_new_text(@committed, @after_keystroke(field) else field, composing)
+  without_new_text(@committed, @after_keystroke(field) else field, composing, touched)
+}
+
+// Whether the report undoes all that was waiting. Input over a selection may just be spelled like
+// it.
+fn Tracker.is_back_at_start(self, field: Field) -> Bool {
+  field.text == @committed.text
+    and (@committed.selection.is_empty() or field.selection == @committed.selection)
 }
 
 // Whether the last composition was left as it stood, and this one is somewhere else. Keyboards
@@ -154,10 +178,10 @@ fn around(span: Span, text: Str) -> Splice {
 }
 
 // Takes out whatever is both new and being composed. The rest of that span was there before.
-fn without_new_text(committed: Field, field: Field, composing: Span) -> Field {
+fn without_new_text(committed: Field, field: Field, composing: Span, touched: Touched?) -> Field {
   proved require composing.is_in(field.text)
 
-  change = infer(committed, field) else return field
+  change = infer_within(touched, committed, field) else return field
   start = max(composing.start, change.at)
   end = min(composing.end, change.at + change.inserted.size)
   if start >= end { return field }

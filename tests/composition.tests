@@ -4,6 +4,7 @@ import ./notation { field, tracked }
 
 test "without a composition, every change is reported at once" {
   expect tracked(["aa|", "a|a", "aa|a", "a|a"]) == ["typing: a(→a)a", "backspace: a(a→)a"]
+  expect tracked(["aa|\u{301}", "aaa|\u{301}"]) == ["typing: (→a)aa\u{301}"]
 }
 
 test "provisional input becomes one edit when it's committed" {
@@ -22,6 +23,7 @@ test "a composition replaces the selection that it began over" {
 test "a composition may be spelled like the selection that it replaces" {
   expect tracked(["[ni]", "<n|>", "<ni|>", "你|"]) == ["composition: (ni→你)"]
   expect tracked(["[ni]", "<n|>", "<ni|>", "<ni|>", "n|"]) == ["composition: (ni→n)"]
+  expect tracked(["[ni]", "<x|>", "<ni|>", "n|"]) == ["composition: (ni→n)"]
   expect tracked(["[今日]", "<[今日]>", "京|"]) == ["composition: (今日→京)"]
 }
 
@@ -36,6 +38,16 @@ test "a canceled composition leaves no edit" {
   expect tracked(["a|b", "a<k|>b", "a<|>b", "a|b"]) == []
   expect tracked(["[今日]", "<[今日]>", "<京|>", "今日|"]) == []
   expect tracked(["a|a", "a<k|>a", "a|a", "aa|a"]) == ["typing: a(→a)a"]
+}
+
+test "a cancel in repeated text doesn't pass for a commit" {
+  expect tracked(["<o|>o", "<o|>", "<o|>o", "o|o"]) == []
+  expect tracked(["<[o]>o", "<o|>", "<[o]>o", "[o]o"]) == []
+}
+
+test "after keys that undo one another, the next is placed by the real caret" {
+  expect tracked(["<|ooo>", "<o|ooo>", "<oo|oo>", "<o|oo>", "<oo|oo>", "oo|oo"])
+    == ["composition: o(→o)oo"]
 }
 
 test "if a canceled composition cost the selected text, just that loss is reported" {

@@ -119,3 +119,24 @@ test "an editor that applies every edit stays in step" (first: State, states: Li
     expect rest is some(text) and text.ends_with(field.text[composing.end..])
   }
 }
+
+test "a tracker gives what `infer` does while nothing is composed" (
+  head: Pieces,
+  removed: Pieces,
+  added: Pieces,
+  tail: Pieces,
+  picks: (u8, u8),
+) {
+  old_text = joined(head + removed + tail)
+  new_text = joined(head + added + tail)
+  start = joined(head).size
+  typed = (Span(start, start + joined(removed).size), Span.caret(start + joined(added).size))
+  old_spans = selections(old_text)
+  new_spans = selections(new_text)
+  drawn = (old_spans[Int(picks.0) % old_spans.size], new_spans[Int(picks.1) % new_spans.size])
+  for (was, now) in [typed, drawn] {
+    var tracker = Tracker(Field(old_text, was))
+    expect tracker.update(Field(new_text, now))
+      == typist.infer(Field(old_text, was), Field(new_text, now))
+  }
+}

@@ -64,6 +64,28 @@ test "changes in several places are one edit that spans them" {
   expect at_commit(typed + ["a <shello|>", "a shello|"]) == "composition: a (helo→shello)"
 }
 
+test "deleting and then typing in one place rewrites nothing else" {
+  typed: List<Str> = ["a helk|", "a <helk|>", "a <hel|>", "a <help|>"]
+  expect at_commit(typed + ["a help|"]) == "composition: a hel(k→p)"
+  expect at_commit(typed + ["a help |"]) == "composition: a hel(k→p )"
+  expect at_commit(typed + ["a <h|elp>", "<a|> help"]) == "composition: a hel(k→p)"
+  expect at_commit(["<ca|rt>", "<ca|t>", "<cas|t>", "cas|t"]) == "composition: ca(r→s)t"
+  expect at_commit(["<ca[r]t>", "<ca|t>", "<c|t>", "c|t"]) == "deletion: c(ar→)t"
+}
+
+test "an edit that spans several places doesn't slide off them" {
+  expect at_commit(["<|ooo> o", "<|oo> o", "<o|o> o", "<o|> o", "<o|o>", "o|o"])
+    == "composition: (ooo →o)o"
+}
+
+test "a key that commits is placed by the tap before it" {
+  expect at_commit(["<he|p>", "<hel|p>", "<hel[p]>", "hel |"]) == "composition: he(p→l )"
+}
+
+test "a word that's corrected after some typing is still replaced whole" {
+  expect at_commit(["<tex|>", "<te|>", "<teh|>", "the |"]) == "composition: (tex→the )"
+}
+
 fn pressed(label: Label, removed: Span, inserted: Str) -> Edit {
   Edit { label, removed, at: removed.start, inserted }
 }
