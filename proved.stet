@@ -152,6 +152,73 @@ pub fn compose(start: Field, head: Size, tail: Size, steps: [Field], ending: Fie
   changes
 }
 
+// Whether the report has the committed text again. If a composition took the place of a selection,
+// the keyboard may underline new input that's spelled like it, so that has to be ruled out.
+spec fn is_cancel(field: Field, committed: Field) -> Bool {
+  field.text == committed.text
+    and (field.composing is none
+      or committed.selection.is_empty()
+      or field.selection == committed.selection)
+}
+
+// Whatever has been reported before, and wherever the underline goes, a cancel gives no edit.
+pub fn cancel_by_keyboard(waiting: Tracker, ending: Field) -> Bool {
+  proved require is_cancel(ending, waiting.committed)
+  claim result
+
+  var tracker = copy waiting
+  tracker.update(ending) is none and tracker.committed.text == ending.text
+}
+
+// When the editor cancels and sets the field back, there's no edit, and the tracker is as good as
+// new.
+pub fn cancel_by_editor(waiting: Tracker) -> Bool {
+  claim result
+
+  var tracker = copy waiting
+  restored = tracker.cancel()
+  tracker.update(restored) is none
+    and restored == waiting.committed
+    and tracker == Tracker(restored)
+}
+
+// Whether the field is composing something in place of part of the text, and that overlaps what was
+// being composed before.
+spec fn goes_on_composing(field: Field, before: Field, text: Str) -> Bool {
+  field.composing is some(span)
+    and differs_only_in(span, field.text, text)
+    and (before.composing is not some(previous)
+      or previous.is_empty()
+      or (span.start < previous.end
+        and previous.start < before.text.size - (field.text.size - span.end)))
+}
+
+// Returns every edit of a composition that's canceled. It may be under way when this starts, and
+// its underline may grow, shrink and shift.
+pub fn compose_and_cancel(waiting: Tracker, steps: [Field], ending: Field) -> List<Edit> {
+  proved require every at, step in steps {
+    goes_on_composing(
+      step,
+      if at == 0 { waiting.shown } else { steps[at - 1] },
+      waiting.committed.text,
+    )
+  }
+
+  proved require ending.text == waiting.committed.text and ending.composing is none
+  claim result.size == 0
+
+  var tracker = copy waiting, changes = List<Edit>()
+  for at, step in steps {
+    invariant changes.size == 0 and tracker.committed.text == waiting.committed.text
+    invariant tracker.shown == if at == 0 { waiting.shown } else { steps[at - 1] }
+
+    if tracker.update(step) is some(change) { changes.push(change) }
+  }
+
+  if tracker.update(ending) is some(change) { changes.push(change) }
+  changes
+}
+
 // Whether the two reports differ in nothing but the selection.
 spec fn is_tap(field: Field, before: Field) -> Bool {
   field.text == before.text and field.composing == before.composing

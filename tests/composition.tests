@@ -40,6 +40,16 @@ test "a canceled composition leaves no edit" {
   expect tracked(["a|a", "a<k|>a", "a|a", "aa|a"]) == ["typing: a(→a)a"]
 }
 
+test "a composition that's canceled after its underline has shifted leaves no edit" {
+  expect tracked([
+    "ab|cd",
+    "ab<k|>cd",
+    "<abk|>cd",
+    "a<bkk|c>d",
+    each("ab|cd", "<ab|cd>", "ab<cd|>"),
+  ]) == []
+}
+
 test "a cancel in repeated text doesn't pass for a commit" {
   expect tracked(["<o|>o", "<o|>", "<o|>o", "o|o"]) == []
   expect tracked(["<[o]>o", "<o|>", "<[o]>o", "[o]o"]) == []
