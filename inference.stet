@@ -15,6 +15,10 @@ internal fn infer(old_field: Field, new_field: Field) -> Edit? {
     change.keeps_characters_whole(old_field.text, new_field.text)
   }
 
+  claim if result is some(change) {
+    (change.label == :drag) == (change.at != change.removed.start)
+  }
+
   if old_field.text == new_field.text { return none }
 
   if keystrokes.find(old_field, new_field) is some(splice) {

@@ -6,6 +6,7 @@ import unicode
 import ./edits { Edit, Label, Utf16Edit }
 import ./field { Field, Span }
 import ./keystrokes
+import ./splices { Splice }
 import ./tracker { Tracker, differs_only_in }
 import ./typist { infer }
 
@@ -291,4 +292,58 @@ pub fn type_and_tap(
   }
 
   tracker.update(ending)
+}
+
+// One key, and the field that it left.
+pub data Press { made: Edit, field: Field }
+
+// Whether the key was pressed at the selection of `before`, and leaves a change waiting in the
+// word.
+spec fn is_press_in_word(press: Press, before: Field, underlined: Field) -> Bool {
+  press.field.text != before.text
+    and press.field.text != underlined.text
+    and press.made.turns(before.text, press.field.text)
+    and is_keystroke(press.made, before.selection, press.field.selection)
+    and underlined.composing is some(word)
+    and not word.is_empty()
+    and composes_between(press.field, underlined.text, word.start, underlined.text.size - word.end)
+}
+
+// Presses any number of keys in a row in an underlined word, and commits. Returns whether the edit
+// leaves alone all the text that they did.
+pub fn type_a_run(underlined: Field, presses: [Press], ending: Field) -> Bool {
+  proved require presses.size > 0
+  proved require every at, press in presses {
+    is_press_in_word(press, if at == 0 { underlined } else { presses[at - 1].field }, underlined)
+  }
+
+  proved require ending.text == presses[presses.size - 1].field.text and ending.composing is none
+  claim result
+
+  var tracker = Tracker(underlined)
+  var kept = Splice { head: underlined.text.size, tail: underlined.text.size }
+  for at, press in presses {
+    invariant tracker.committed.text == underlined.text
+    invariant tracker.committed.selection == underlined.selection
+    invariant tracker.shown == if at == 0 { underlined } else { presses[at - 1].field }
+    invariant if at == 0 {
+      tracker.touched is none
+        and kept.head == underlined.text.size
+        and kept.tail == underlined.text.size
+    } else {
+      tracker.touched is some(touched)
+        and touched.splice == kept
+        and touched.is_one_place
+        and kept.fits(underlined.text, tracker.shown.text)
+        and kept.span_in(tracker.shown.text).covers(tracker.shown.selection)
+    }
+
+    kept.head = min(kept.head, press.made.removed.start)
+    kept.tail = min(kept.tail, tracker.shown.text.size - press.made.removed.end)
+    if tracker.update(press.field) is not none { return false }
+  }
+
+  change = tracker.update(ending) else return false
+  if not kept.is_whole(underlined.text, ending.text) { return true }
+  change.at == change.removed.start and kept.span_in(underlined.text).covers(change.removed)
 }

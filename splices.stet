@@ -30,6 +30,7 @@ internal spec fn Splice.fits_whole(self, old_text: Str, new_text: Str) -> Bool {
 internal fn Splice.with_whole_characters(self, old_text: Str, new_text: Str) -> Splice {
   proved require @fits(old_text, new_text)
   claim result.fits_whole(old_text, new_text)
+  claim if @is_whole(old_text, new_text) { result == self }
 
   Splice {
     head: whole_head(old_text, new_text, @head),
@@ -69,6 +70,9 @@ internal fn is_one_character(text: Str) -> Bool {
 fn whole_head(old_text: Str, new_text: Str, limit: Size) -> Size {
   claim result <= limit
   claim is_between_characters(old_text, result) and is_between_characters(new_text, result)
+  claim if is_between_characters(old_text, limit) and is_between_characters(new_text, limit) {
+    result == limit
+  }
 
   var head = limit
   while not (is_between_characters(old_text, head) and is_between_characters(new_text, head)) {
@@ -82,6 +86,10 @@ fn whole_tail(old_text: Str, new_text: Str, limit: Size) -> Size {
   claim result <= limit
   claim is_between_characters(old_text, old_text.size - result)
   claim is_between_characters(new_text, new_text.size - result)
+  claim if is_between_characters(old_text, old_text.size - limit)
+      and is_between_characters(new_text, new_text.size - limit) {
+    result == limit
+  }
 
   var tail = limit
   while not (is_between_characters(old_text, old_text.size - tail)

@@ -34,6 +34,13 @@ internal fn infer_within(touched: Touched?, old_field: Field, new_field: Field) 
     change.keeps_characters_whole(old_field.text, new_field.text)
   }
 
+  claim if result is some(change)
+      and touched is some(keys)
+      and keys.is_one_place
+      and keys.splice.fits_whole(old_field.text, new_field.text) {
+    change.at == change.removed.start and keys.splice.span_in(old_field.text).covers(change.removed)
+  }
+
   change = try infer(old_field, new_field)
   Touched { splice, is_one_place } = touched else return change
   if not splice.fits(old_field.text, new_field.text) { return change }
