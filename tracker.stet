@@ -63,8 +63,7 @@ pub fn Tracker.update(edit self, take field: Field) -> Edit? {
   var change: Edit? = none, touched = @touched_in(field)
   if @settled_part(field, touched) is some(settled) {
     change = @edit_to(settled, if settled.text == @shown.text { @touched } else { touched })
-    selection = if settled.text == field.text { field.selection } else { settled.selection }
-    @committed = Field.settled(settled.text, selection)
+    @committed = Field.settled(settled.text, next_selection(settled, field))
     touched = Touched.by_one_key(@committed, field)
   }
 
@@ -109,7 +108,7 @@ fn Tracker.touched_in(self, field: Field) -> Touched? {
 
 fn Tracker.edit_to(self, settled: Field, touched: Touched?) -> Edit? {
   // What's committed just as it was last shown may have been tapped since it was typed.
-  ending = if settled == @shown { @without_taps() } else { settled }
+  ending = if settled == @shown { @as_keyboard_left_it(settled) } else { settled }
   if not @has_provisional_input() { return infer(@committed, ending) }
 
   var change = try infer_within(touched, @committed, ending)
@@ -169,6 +168,18 @@ fn Tracker.after_keystroke(self, field: Field) -> Field? {
 }
 
 fn Tracker.without_taps(self) -> Field { Field.settled(@shown.text, @before_taps) }
+
+// Returns the selection that the next edit starts from, in the text that was just committed.
+fn next_selection(settled: Field, field: Field) -> Span {
+  claim result.is_in(settled.text)
+
+  if settled.text == field.text { return field.selection }
+
+  // Input that's all new began at a caret, even if the last report had the selection elsewhere.
+  composing = field.composing else return settled.selection
+  replaced = around(composing, field.text).span_in(settled.text)
+  if replaced.is_empty() and replaced.is_in(settled.text) { replaced } else { settled.selection }
+}
 
 // The splice that replaces just this span of the text.
 fn around(span: Span, text: Str) -> Splice {

@@ -27,6 +27,10 @@ test "a composition may be spelled like the selection that it replaces" {
   expect tracked(["[今日]", "<[今日]>", "京|"]) == ["composition: (今日→京)"]
 }
 
+test "after a tap in input that's spelled like the selection, it's just an underlined word" {
+  expect tracked(["[ni]", "<n|>", "<ni|>", "<n|i>", "<nx|i>", "nx|i"]) == ["composition: n(→x)i"]
+}
+
 test "a composition that's committed by a tap elsewhere stays where it was" {
   expect tracked(["a|aa", each("a<a|>aa", "a<x|>aa"), each("|aaaa", "aaaa|")])
     == ["composition: a(→a)aa"]
@@ -94,6 +98,12 @@ test "a Korean consonant can move on to the next syllable" {
 
 test "a correction that comes with the start of a composition is reported without it" {
   expect tracked(["teh|", "the <c|>"]) == ["correction: (teh→the )"]
+}
+
+test "a commit that comes with the next composition isn't placed by a caret inside it" {
+  expect tracked(["|", "<きょう|>", "<[今日]>", "今日<は|>", "今日は|"])
+    == ["composition: (→今日)", "composition: 今日(→は)"]
+  expect tracked(["[a]a", "<|ak>a", "ak<x|>a"]) == ["composition: (a→ak)a"]
 }
 
 test "a composition is committed when the next begins somewhere else" {

@@ -33,6 +33,11 @@ pub fn selections(text: Str) -> List<Span> {
   spans
 }
 
+pub fn picked(text: Str, pick: u8) -> Span {
+  spans = selections(text)
+  spans[Int(pick) % spans.size]
+}
+
 pub fn fields(text: Str) -> List<Field> {
   selections(text).map(selection => Field(text, selection) catch e { panic("{e}") })
 }

@@ -2,7 +2,7 @@
 
 import typist { Edit, Field, Label, Span, Tracker }
 
-import ./samples { Pieces, joined, selections }
+import ./samples { Pieces, joined, picked, selections }
 
 table Word | text: Str {
   short    | "a"
@@ -14,19 +14,33 @@ type Action =
   | select(u8)
   | type_letter
   | compose(Word)
+  | compose_and_select(Word, u8)
   | commit
+  | commit_in_place
   | commit_as(Word)
   | commit_and_compose(Word)
   | commit_and_select(u8)
   | cancel
 
 // A keyboard that knows what it did. Provisional input stands in place of the selection.
-data Keyboard { text: Text, selection: Span, provisional: Text? = none }
+data Keyboard {
+  text: Text,
+  selection: Span,
+  provisional: Text? = none,
+  // The selection within the provisional input, if it isn't a caret at the end.
+  inner: Span? = none,
+}
 
 fn Keyboard.field(self) -> Field {
   provisional = @provisional else return Field(@text, @selection)
   composing = Span(@selection.start, @selection.start + provisional.size)
-  Field(@text_with(provisional), Span.caret(composing.end), composing)
+  Field(@text_with(provisional), @shown_selection(), composing)
+}
+
+fn Keyboard.shown_selection(self) -> Span {
+  provisional = @provisional else return @selection
+  inner = @inner else Span.caret(provisional.size)
+  Span(@selection.start + inner.start, @selection.start + inner.end)
 }
 
 fn Keyboard.text_with(self, input: Str) -> Text {
@@ -48,7 +62,10 @@ fn Keyboard.compose(edit self, word: Word) {
 
   // A step that changed no text would be reported just as a tap on an underlined word is, and no
   // tracker could tell them apart. composition.tests has that case.
-  if @text_with(input) != @field().text { @provisional = input }
+  if @text_with(input) != @field().text {
+    @provisional = input
+    @inner = none
+  }
 }
 
 // Returns the edit that the action should be reported as.
@@ -56,10 +73,19 @@ fn Keyboard.act(edit self, action: Action) -> Edit? {
   is_composing = @provisional is not none
   var change: Edit? = none
   match action {
-    :select(pick) => if not is_composing { @select(pick) }
+    :select(pick) => @select(pick)
     :type_letter => if not is_composing { change = @enter(:typing, "a") }
     :compose(word) => @compose(word)
+    :compose_and_select(word, pick) => {
+      @compose(word)
+      @select(pick)
+    }
     :commit => change = @commit()
+    :commit_in_place => {
+      selection = @shown_selection()
+      change = @commit()
+      @selection = selection
+    }
     :commit_as(word) => if is_composing { change = @enter(:composition, word.text) }
     :commit_and_compose(word) => {
       change = @commit()
@@ -76,8 +102,13 @@ fn Keyboard.act(edit self, action: Action) -> Edit? {
 }
 
 fn Keyboard.select(edit self, pick: u8) {
-  spans = selections(@text)
-  @selection = spans[Int(pick) % spans.size]
+  if @provisional is some(provisional) {
+    // While the input is spelled like the text that it replaces, this too would be reported just as
+    // a tap on an underlined word is. composition.tests has that case.
+    if @text_with(provisional) != @text { @inner = picked(provisional, pick) }
+  } else {
+    @selection = picked(@text, pick)
+  }
 }
 
 type Actions = List<Action> where it.size <= 24
@@ -131,9 +162,7 @@ test "a tracker gives what `infer` does while nothing is composed" (
   new_text = joined(head + added + tail)
   start = joined(head).size
   typed = (Span(start, start + joined(removed).size), Span.caret(start + joined(added).size))
-  old_spans = selections(old_text)
-  new_spans = selections(new_text)
-  drawn = (old_spans[Int(picks.0) % old_spans.size], new_spans[Int(picks.1) % new_spans.size])
+  drawn = (picked(old_text, picks.0), picked(new_text, picks.1))
   for (was, now) in [typed, drawn] {
     var tracker = Tracker(Field(old_text, was))
     expect tracker.update(Field(new_text, now))

@@ -3,7 +3,7 @@
 import typist { Edit, Field, Label, Span, Tracker }
 
 import ./notation { tracked }
-import ./samples { selections, texts_of }
+import ./samples { picked, selections, texts_of }
 
 // Describes the edit that the last state gives, and expects none before it.
 fn at_commit(states: [Str]) -> Text {
@@ -110,11 +110,6 @@ fn key_presses(text: Str, selection: Span) -> List<Edit> {
 data Tap { selection: u8, underline: u8? }
 
 type Taps = List<Tap> where it.size <= 4
-
-fn picked(text: Str, pick: u8) -> Span {
-  spans = selections(text)
-  spans[Int(pick) % spans.size]
-}
 
 // Makes the edit in an underlined word, taps, commits, and types a letter where the last tap was.
 fn expect_found(word: Str, selection: Span, made: Edit, taps: Taps) {
