@@ -37,6 +37,11 @@ fn main() {
   taps = [repeats + 1, 0, word.end, 7].map(at => Field(typed.text, Span.caret(at), word))
   check("taps in a run", [start][..] + taps + [at_end(typed.text)], :composition, middle)
 
+  shortened = Field(letters + letters[1..], Span.caret(repeats - 1), Span(0, 2 * repeats - 1))
+  retyped = Field("{letters[1..]}b{letters}", middle, Span(0, 2 * repeats))
+  keys = [start, shortened, retyped, Field(retyped.text, middle)]
+  check("retyping in a run", keys, :composition, Span(repeats - 1, repeats))
+
   misspelled = at_end("{letters}x{letters} ")
   corrected = at_end("{letters}y{letters} ")
   check("one long word", [misspelled, corrected], :correction, Span(0, 2 * repeats + 1))
