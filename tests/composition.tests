@@ -83,6 +83,8 @@ test "underlining a word that's already there changes nothing" {
   expect tracked(["hello|", "<hello|>", "hello |"]) == ["typing: hello(→ )"]
   expect tracked(["[hello]", "<hello|>", "hello |"]) == ["typing: hello(→ )"]
   expect tracked(["teh|", "<teh|>", "the |"]) == ["correction: (teh→the )"]
+  expect tracked(["<x|> no no no", "x no |no"]) == ["other: x no (no →)no"]
+  expect tracked(["a a <x|>", "a a |a x"]) == ["other: a (→a )a x"]
 }
 
 test "part of a composition can be committed while the rest goes on" {

@@ -6,12 +6,15 @@ test "autocorrection replaces the whole word" {
   expect inferred("helllo|", "hello|") == "correction: (helllo→hello)"
   expect inferred("I dont |", "I don’t |") == "correction: I (dont→don’t) "
   expect inferred("првиет |", "привет |") == "correction: (првиет→привет) "
+  expect inferred("cafe\u{301}z |", "cafe\u{301}s |") == "correction: (cafe\u{301}z→cafe\u{301}s) "
+  expect inferred("किताप |", "किताब |") == "correction: (किताप→किताब) "
 }
 
 test "the key that set off a correction is part of it" {
   expect inferred("teh|", "the |") == "correction: (teh→the )"
   expect inferred("so i| am", "so I | am") == "correction: so (i→I ) am"
   expect inferred("teh|cat", "the |cat") == "correction: (teh→the )cat"
+  expect inferred("teh |", "the.|") == "correction: (teh →the.)"
 }
 
 test "a correction may split, join or expand words" {
@@ -39,6 +42,7 @@ test "text without spaces isn't one long word" {
 
 test "other changes aren't corrections, and aren't widened" {
   expect inferred("the top|", "the tin top|") == "other: the(→ tin) top"
+  expect inferred("alot|", "a whole lot|") == "other: a(→ whole )lot"
   expect inferred("one two three|", "one 2 3|") == "other: one (two three→2 3)"
   expect inferred("helllo cat|", "hel|lo cat") == "other: hel(l→)lo cat"
   expect inferred("hi there|", "hi, there|") == "other: hi(→,) there"
