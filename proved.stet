@@ -53,13 +53,8 @@ proof fn units_around(text: Str, start: Int, end: Int) {
   claim utf16_of_utf8(text) == utf16_of_utf8(head) + utf16_of_utf8(middle) + utf16_of_utf8(tail)
   claim utf16_of_utf8(head + tail) == utf16_of_utf8(head) + utf16_of_utf8(tail)
 
-  utf8_chars_cut(text.bytes, start)
-  utf8_chars_cut(text.bytes, end)
-  prove text.bytes[..end] == head + middle
-  prove text.bytes == text.bytes[..end] + tail
   utf16_join(head, middle)
   utf16_join(text.bytes[..end], tail)
-  utf16_join(head, tail)
 }
 
 // Typing, pasting or deleting replaces the selection, or deletes text that touches the caret. It
