@@ -2,7 +2,6 @@
 
 ## Open questions about the spec
 - **Should an edit that spans several changes be as narrow as it can be?** If I type the missing `l` into an underlined `helo`, tap at its end and commit with a space, the edit replaces the whole word. We keep that, since it changes text in two places and the edit does span them.
-- **If a keyboard commits text and starts composing after it in one report, where was the selection?** We take the last one reported. If that was still in or around the committed text, as in `<[今日]>` and then `今日<は|>`, the second edit can rewrite that text too.
 
 ## Rules that must always hold
 1. Applying the edit to the old text gives exactly the new text, and there's no edit if the text is the same.
@@ -22,11 +21,15 @@
 - Changes in several places at once are one edit that spans them all, unless they're a drag.
 - A correction covers whole words, and the key that set it off if both come in one report. In Chinese, Japanese, Korean, Thai, Lao, Khmer and Burmese it covers only the characters that changed.
 - A closing bracket or a selected completion that comes with a typed character is part of the typing.
+- Text that ends up all selected, or all after the caret, is a paste or a replacement, even if it's one character.
 - A drag may lose or gain one space at each of its two places. If the platform reports it in two steps, it's two edits.
 - A selection may be given backward, and a caret may be between the code points of one character.
 - Underlining text that's already there isn't an edit. A change to underlined text, or a backspace that starts the underlining, waits for the commit.
+- Keys that work in one place in an underlined word, such as a backspace and then a letter, rewrite nothing else. If they're in several places, the edit may take in the rest of their word.
+- If the text is back as it was before a composition, that's a cancel, wherever the underline is. But input that replaced a selection and is only spelled like it goes on waiting, until I tap.
 - Once a composition's text has changed for the last time, moving the caret or the selection has no bearing on its edit. What I do next is placed by where my selection really is.
 - A tap that moves the underline too has no bearing either, if what's waiting was typed or deleted at the selection.
 - A committed composition that only removes text is labeled as that kind of deletion.
 - If a keyboard commits part of its input and goes on composing the rest, the committed part is an edit of its own.
+- If one report commits a composition and starts the next with new input, the next edit is placed at that input, wherever the selection last was.
 - A tracker that starts during a composition takes all of the field's text as committed.
