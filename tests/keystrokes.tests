@@ -49,3 +49,13 @@ test "typing or deleting part of a character replaces all of it" {
 test "typing between a letter and its accent rewrites no more than it has to" {
   expect inferred("a|\u{301}", "aa|\u{301}") == "typing: (→a)a\u{301}"
 }
+
+test "a key pressed inside a character stays by the caret, even in a run" {
+  expect inferred("ककक|ि", "कककक|ि") == "typing: कक(→क)कि"
+  expect inferred("कककक|ि", "ककक|ि") == "backspace: कक(क→)कि"
+}
+
+test "a selection is replaced whole, even if what's typed joins the character before it" {
+  expect inferred("क[ककि]", "कि|") == "typing: (कककि→कि)"
+  expect inferred("e[cat]", "e\u{301}at|") == "replacement: (ecat→e\u{301}at)"
+}
