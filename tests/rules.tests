@@ -65,6 +65,19 @@ fn expect_place(change: Edit, old_field: Field, new_field: Field) {
     expect change.label != :drag and leaves_alone(found, was, now)
   }
 
+  // A key that changes part of a character leaves every other character alone.
+  candidates = every_replacement(old_field.text, new_field.text, code_point_breaks)
+  if keystroke_among(candidates, old_field, new_field) is some(key) {
+    around_key = rivals.filter(rival => rival.covers(key)).min_by(rival => rival.size())
+    expect around_key is some(characters) and characters.covers(found)
+
+    // All that was selected is gone.
+    if not was.is_empty() {
+      expect found == around_key
+      return
+    }
+  }
+
   least = rivals.map(rival => rival.size()).min()
   smallest = rivals.filter(rival => rival.size() == least)
   if change.label == :drag {
@@ -124,6 +137,10 @@ fn applied_in_utf16(change: Utf16Edit, text: Str) -> List<u16> {
 data Replacement { removed: Span, added: Span }
 
 fn Replacement.size(self) -> Int { @removed.end - @removed.start + @added.end - @added.start }
+
+fn Replacement.covers(self, other: Replacement) -> Bool {
+  @removed.start <= other.removed.start and other.removed.end <= @removed.end
+}
 
 fn added_by(change: Edit) -> Span { Span(change.at, change.at + change.inserted.size) }
 
