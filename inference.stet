@@ -22,9 +22,7 @@ internal fn infer(old_field: Field, new_field: Field) -> Edit? {
   if old_field.text == new_field.text { return none }
 
   if keystrokes.find(old_field, new_field) is some(splice) {
-    // A keystroke may change part of a character, and the edit then has to be placed around it.
-    is_whole = splice.is_whole(old_field.text, new_field.text)
-    placed = if is_whole { splice } else { placement.find(old_field, new_field) }
+    placed = placement.of_keystroke(splice, old_field, new_field)
     return edit_of(keystrokes.label(splice, old_field, new_field), placed, old_field, new_field)
   }
 

@@ -42,6 +42,14 @@ internal fn Splice.with_whole_characters(self, old_text: Str, new_text: Str) -> 
 // removed, in a place where it repeats. The splice can then slide anywhere between the two.
 internal data Smallest { earliest: Splice, latest: Splice }
 
+// Returns the one that starts as near to `head` as it can.
+internal fn Smallest.slid_to(self, head: Int) -> Splice {
+  proved require @earliest.head <= @latest.head and Size.of(@latest.head + @latest.tail) is not none
+
+  start = head.clamp(@earliest.head, @latest.head)
+  Splice { head: start, tail: @latest.head + @latest.tail - start }
+}
+
 internal fn smallest(old_text: Str, new_text: Str) -> Smallest {
   claim result.earliest.fits(old_text, new_text) and result.latest.fits(old_text, new_text)
 

@@ -4,7 +4,7 @@ import ./notation { field, tracked }
 
 test "without a composition, every change is reported at once" {
   expect tracked(["aa|", "a|a", "aa|a", "a|a"]) == ["typing: a(→a)a", "backspace: a(a→)a"]
-  expect tracked(["aa|\u{301}", "aaa|\u{301}"]) == ["typing: (→a)aa\u{301}"]
+  expect tracked(["aa|\u{301}", "aaa|\u{301}"]) == ["typing: a(→a)a\u{301}"]
 }
 
 test "provisional input becomes one edit when it's committed" {
