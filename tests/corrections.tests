@@ -40,6 +40,17 @@ test "text without spaces isn't one long word" {
   expect inferred("안녕ㅎ|", "안녕하|") == "correction: 안녕(ㅎ→하)"
 }
 
+test "an emoji beside a word isn't part of it" {
+  expect inferred("❤️teh |", "❤️the |") == "correction: ❤️(teh→the) "
+  expect inferred("teh1️⃣ |", "the1️⃣ |") == "correction: (teh→the)1️⃣ "
+  expect inferred("ok ♡love|", "ok ❤️love|") == "correction: ok (♡→❤️)love"
+}
+
+test "a long vowel mark is as Japanese as the kana before it" {
+  expect inferred("すごーーーあ|", "すごーーい|") == "correction: すごーー(ーあ→い)"
+  expect inferred("コーヒーteh |", "コーヒーthe |") == "correction: コーヒー(teh→the) "
+}
+
 test "other changes aren't corrections, and aren't widened" {
   expect inferred("the top|", "the tin top|") == "other: the(→ tin) top"
   expect inferred("alot|", "a whole lot|") == "other: a(→ whole )lot"
