@@ -58,3 +58,36 @@ test "other changes aren't corrections, and aren't widened" {
   expect inferred("helllo cat|", "hel|lo cat") == "other: hel(l→)lo cat"
   expect inferred("hi there|", "hi, there|") == "other: hi(→,) there"
 }
+
+test "a correction covers its word and nothing beside it" {
+  neighbor = each(
+    "😀",
+    "☺️",
+    "ℹ️",
+    "#️⃣",
+    "7️⃣",
+    "🏳️‍🌈",
+    "👍🏽",
+    "🇩🇪",
+    "葛\u{e0100}",
+    "か\u{3099}",
+    "ー",
+    "ｰ",
+    "ｶﾞ",
+    "〆",
+    "한",
+    "น้",
+    "-\u{301}",
+    "\r\n",
+  )
+  (wrong, right) = each(
+    ("xat", "cat"),
+    ("cxt", "cat"),
+    ("cax", "cat"),
+    ("e\u{301}xe\u{301}", "e\u{301}te\u{301}"),
+    ("ශ්\u{200d}රීක", "ශ්\u{200d}රීල"),
+  )
+
+  expect inferred("{neighbor}{wrong}{neighbor} |", "{neighbor}{right}{neighbor} |")
+    == "correction: {neighbor}({wrong}→{right}){neighbor} "
+}

@@ -117,9 +117,9 @@ fn is_widened_within_words(wide: Replacement, narrow: Replacement, old_text: Str
   [before, after].all(extra => unicode.graphemes(extra).all(is_in_word))
 }
 
-// An accent is part of a word, whatever it's on.
+// A mark doesn't make a letter of what it's on.
 fn is_in_word(character: Str) -> Bool {
-  character.has('a') or character.has('b') or character.contains("\u{301}")
+  character.chars.all(char => char is 'a' | 'b' | '\u{301}' | '\u{200d}')
 }
 
 // Part of a character counts as one.
