@@ -119,7 +119,7 @@ fn is_widened_within_words(wide: Replacement, narrow: Replacement, old_text: Str
 
 // A mark doesn't make a letter of what it's on.
 fn is_in_word(character: Str) -> Bool {
-  character.chars.all(char => char is 'a' | 'b' | '\u{301}' | '\u{200d}')
+  character.chars.all(char => char is 'a' | 'b' | 'e' | '\u{301}' | '\u{200d}')
 }
 
 // Part of a character counts as one.
