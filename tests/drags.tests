@@ -22,6 +22,12 @@ test "a dragged word may lose and gain a space" {
   expect inferred("one [two]", "[two] one") == "drag: (→two )one( two→)"
 }
 
+test "the selection may take in the space that a dragged word gains" {
+  expect inferred("[one] two", "two[ one]") == "drag: (one →)two(→ one)"
+  expect inferred("[one] two three", each("two [one ]three", "two one |three"))
+    == "drag: (one →)two (→one )three"
+}
+
 test "a space that goes missing beside the selection isn't a drag" {
   expect inferred("1 + [2] + 3", "1 +[2] + 3") == "other: 1 +( →)2 + 3"
 }
