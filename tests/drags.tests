@@ -58,3 +58,23 @@ test "any drag that changes the text is found" (parts: [Letters; 4], is_forward:
     inserted: moved,
   }
 }
+
+// Where a platform takes a space away with a word, or adds one.
+type Padding = bare | before | after
+
+fn padded(word: Str, padding: Padding) -> Text {
+  match padding {
+    :bare => word
+    :before => " {word}"
+    :after => "{word} "
+  }
+}
+
+test "a drag is found whichever spaces go with it, and however it ends up selected" {
+  taken = padded("cat", each(Padding.all))
+  put = padded("cat", each(Padding.all))
+  dropped = each(put.replace("cat", "[cat]"), put.replace("cat", "cat|"), "[{put}]", "{put}|")
+  selected = taken.replace("cat", "[cat]")
+  expect inferred("1{selected}23", "12{dropped}3") == "drag: 1({taken}→)2(→{put})3"
+  expect inferred("12{selected}3", "1{dropped}23") == "drag: 1(→{put})2({taken}→)3"
+}
