@@ -9,11 +9,39 @@ internal fn find(old_field: Field, new_field: Field) -> Edit? {
   claim if result is some(drag) { drag.turns(old_field.text, new_field.text) }
   claim if result is some(drag) { drag.keeps_characters_whole(old_field.text, new_field.text) }
 
+  dragged = old_field.selected()
+  if dragged.is_empty() { return none }
+
+  for landing in landings(dragged.size, new_field.selection) {
+    if new_field.text.slice(landing.start, landing.end) != dragged { continue }
+    if drag_to(landing, old_field, new_field) is some(drag) { return drag }
+  }
+
+  none
+}
+
+// Dropped text stays selected on most platforms, and has the caret after it on the rest. Either may
+// take in a space that the text gained.
+fn landings(size: Size, now: Span) -> List<Span> {
+  proved require 0 <= now.start <= now.end and Size.of(now.end) is not none
+
+  if now.is_empty() {
+    return [Span(now.end - size, now.end), Span(now.end - size - 1, now.end - 1)]
+  }
+
+  [now, Span(now.start + 1, now.end), Span(now.start, now.end - 1)]
+}
+
+fn drag_to(landing: Span, old_field: Field, new_field: Field) -> Edit? {
+  proved require landing.is_in(new_field.text)
+  claim if result is some(drag) { drag.turns(old_field.text, new_field.text) }
+  claim if result is some(drag) { drag.keeps_characters_whole(old_field.text, new_field.text) }
+
   old_text = old_field.text
   new_text = new_field.text
-  landing = try landing_of(old_field.selected(), new_field)
   for removed in with_a_space(old_field.selection, old_text) {
     for added in with_a_space(landing, new_text) {
+      if not added.covers(new_field.selection) { continue }
       if not is_move(old_text, removed, new_text, added) { continue }
 
       // If the selection only passed spaces, then it's the spaces that changed.
@@ -25,14 +53,6 @@ internal fn find(old_field: Field, new_field: Field) -> Edit? {
   }
 
   none
-}
-
-// Dropped text stays selected on most platforms, and has the caret after it on the rest.
-fn landing_of(dragged: Str, field: Field) -> Span? {
-  now = field.selection
-  landing = if now.is_empty() { Span(now.end - dragged.size, now.end) } else { now }
-  if dragged.is_empty() or field.text.slice(landing.start, landing.end) != dragged { return none }
-  landing
 }
 
 // Many platforms take a space away with a dragged word, and add one where it lands.
