@@ -99,14 +99,16 @@ pub spec fn Edit.turns(self, old_text: Str, new_text: Str) -> Bool {
 }
 
 // Whether the edit only cuts the two texts between characters. A drag also cuts the old text where
-// it lands.
+// it lands, and the new text where it left.
 pub spec fn Edit.keeps_characters_whole(self, old_text: Str, new_text: Str) -> Bool {
   landing = if @at <= @removed.start { @at } else { @at + @removed.end - @removed.start }
+  gap = if @at <= @removed.start { @removed.start + @inserted.size } else { @removed.start }
   is_character_edge(old_text, @removed.start)
     and is_character_edge(old_text, @removed.end)
     and is_character_edge(old_text, landing)
     and is_character_edge(new_text, @at)
     and is_character_edge(new_text, @at + @inserted.size)
+    and is_character_edge(new_text, gap)
 }
 
 spec fn is_character_edge(text: Str, at: Int) -> Bool {

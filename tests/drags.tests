@@ -34,6 +34,7 @@ test "a space that goes missing beside the selection isn't a drag" {
 
 test "a move that would split a character isn't reported as a drag" {
   expect inferred("[x] \r\n", " \r[x]\n") == "other: (x \r\n→ \rx\n)"
+  expect inferred("🇩[x]🇪y", "🇩🇪y[x]") == "other: (🇩x🇪y→🇩🇪yx)"
 }
 
 type Letter = a | b | space
