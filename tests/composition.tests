@@ -87,6 +87,20 @@ test "underlining a word that's already there changes nothing" {
   expect tracked(["a a <x|>", "a a |a x"]) == ["other: a (→a )a x"]
 }
 
+test "a dragged word may be underlined before it leaves, or as it lands" {
+  expect tracked(["one [two]", "one <[two]>", "[two] one"]) == ["drag: (→two )one( two→)"]
+  expect tracked(["[one] two", "two <[one]>", "two [one]"]) == ["drag: (one →)two(→ one)"]
+}
+
+test "a drag within an underlined word is still a drag when it's committed" {
+  expect tracked(["<te[h]>", "<t[h]e>", "the|"]) == ["drag: t(→h)e(h→)"]
+}
+
+test "an undo somewhere else is no composition, though the selected word is underlined" {
+  expect tracked(["no no <[x]>", "|no x"]) == ["other: (no →)no x"]
+  expect tracked(["no <[x]>", "no |no x"]) == ["other: (→no )no x"]
+}
+
 test "part of a composition can be committed while the rest goes on" {
   expect tracked(["|", "<今日はいい|>", "今日は<いい|>", "今日は<良い|>", "今日は良い|"])
     == ["composition: (→今日は)", "composition: 今日は(→良い)"]
