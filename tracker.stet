@@ -1,5 +1,6 @@
 // Follows a field through time, and holds back what a keyboard is still composing.
 
+import ./drags
 import ./edits { Edit, without }
 import ./field { Field, Span }
 import ./inference { infer }
@@ -91,10 +92,10 @@ fn Tracker.has_provisional_input(self) -> Bool {
 }
 
 // Whether the report only moves the selection. Some keyboards move the underline along with it, and
-// that counts too if a keystroke is waiting, since its place is already known.
+// that counts too if a key or a drag is waiting, since its place is already known.
 fn Tracker.is_tap(self, field: Field) -> Bool {
   field.text == @shown.text
-    and (field.composing == @shown.composing or @after_keystroke(field) is not none)
+    and (field.composing == @shown.composing or @as_last_edited(field) is not none)
 }
 
 // Returns what keys have changed once this report is counted, if keys explain all of it.
@@ -112,8 +113,20 @@ fn Tracker.edit_to(self, settled: Field, touched: Touched?) -> Edit? {
   if not @has_provisional_input() { return infer(@committed, ending) }
 
   var change = try infer_within(touched, @committed, ending)
-  if not change.inserted.is_empty() and change.label != :drag { change.label = :composition }
+  if @is_input(change) { change.label = :composition }
   change
+}
+
+// Whether the edit puts in what was being composed. A correction or an undo may be somewhere else.
+fn Tracker.is_input(self, change: Edit) -> Bool {
+  if change.inserted.is_empty() or change.label == :drag { return false }
+  change.label is not (:correction | :other)
+    or (@under_composition() is some(span) and span.touches(change.removed))
+}
+
+// Returns the part of the committed text that what's being composed stands in for.
+fn Tracker.under_composition(self) -> Span? {
+  around(try @shown.composing, @shown.text).span_in(@committed.text)
 }
 
 // Returns the field without its provisional input, or none if all that changed is provisional.
@@ -128,7 +141,7 @@ fn Tracker.settled_part(self, field: Field, touched: Touched?) -> Field? {
 
   if has_moved_on(@shown, field, composing) { return @shown }
   if around(composing, field.text).fits(@committed.text, field.text) { return none }
-  without_new_text(@committed, @after_keystroke(field) else field, composing, touched)
+  without_new_text(@committed, @as_last_edited(field) else field, composing, touched)
 }
 
 // Whether the report undoes all that was waiting. Input over a selection may just be spelled like
@@ -156,15 +169,20 @@ fn Tracker.as_keyboard_left_it(self, field: Field) -> Field {
   composing = @shown.composing else return field
   if not @has_provisional_input() { return field }
 
-  if @after_keystroke(field) is some(typed) { return typed }
+  if @as_last_edited(field) is some(edited) { return edited }
+
+  // A change anywhere else is placed by the real selection.
+  if not field.text.starts_with(@shown.text[..composing.start]) { return field }
   head = field.text.strip_suffix(@shown.text[composing.end..]) else return field
   Field.settled(field.text, Span.caret(head.size))
 }
 
-// Returns the field as it was when its text last changed, if typing or deleting explains that.
-fn Tracker.after_keystroke(self, field: Field) -> Field? {
-  typed = if field.text == @shown.text { @without_taps() } else { field }
-  if keystrokes.find(@committed, typed) is none { none } else { typed }
+// Returns the field as it was when its text last changed, if a key or a drag explains that.
+fn Tracker.as_last_edited(self, field: Field) -> Field? {
+  edited = if field.text == @shown.text { @without_taps() } else { field }
+  is_explained =
+    keystrokes.find(@committed, edited) is not none or drags.find(@committed, edited) is not none
+  if is_explained { edited } else { none }
 }
 
 fn Tracker.without_taps(self) -> Field { Field.settled(@shown.text, @before_taps) }
@@ -193,6 +211,8 @@ fn without_new_text(committed: Field, field: Field, composing: Span, touched: To
   proved require composing.is_in(field.text)
 
   change = infer_within(touched, committed, field) else return field
+  if change.label == :drag { return field }
+
   start = max(composing.start, change.at)
   end = min(composing.end, change.at + change.inserted.size)
   if start >= end { return field }

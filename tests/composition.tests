@@ -98,7 +98,7 @@ test "a drag within an underlined word is still a drag when it's committed" {
 
 test "an undo somewhere else is no composition, though the selected word is underlined" {
   expect tracked(["no no <[x]>", "|no x"]) == ["other: (no →)no x"]
-  expect tracked(["no <[x]>", "no |no x"]) == ["other: (→no )no x"]
+  expect tracked(["a b <[x]>", "a no |b x"]) == ["other: a (→no )b x"]
 }
 
 test "part of a composition can be committed while the rest goes on" {
