@@ -116,6 +116,31 @@ test "a correction that comes with the start of a composition is reported withou
   expect tracked(["teh|", "the <c|>"]) == ["correction: (teh→the )"]
 }
 
+test "a correction elsewhere leaves the underlined word alone" {
+  corrected: List<Str> = ["teh <cat|>", "teh <cats|>", "the <cats|>"]
+  expect tracked(corrected + ["the cat|"]) == ["correction: (teh→the) cat"]
+  expect tracked(corrected + ["the cats|"])
+    == ["correction: (teh→the) cat", "composition: the cat(→s)"]
+  expect tracked(["teh <cat|>", "the <cats|>", "the cat|"]) == ["correction: (teh→the) cat"]
+  expect tracked([
+    "helo <bo|ok>", "helo <boo|ok>", "helo <booo|k>", "hello <booo|k>", "hello booo|k",
+  ]) == ["correction: (helo→hello) book", "composition: hello bo(→o)ok"]
+}
+
+test "text that stays underlined when its word is split isn't new input" {
+  expect tracked(["<alot|>", "a <lot|>", "a lot|"]) == ["correction: (alot→a lot)"]
+  expect tracked(["<cafe|>", "<cafe>\u{301}|", "cafe\u{301}|"]) == ["typing: caf(e→e\u{301})"]
+  expect tracked(["<a|b>", "<ax|b>", "<axb|>", "<axby|>", "<ax|by>", "ax <|by>", "ax |by"])
+    == ["composition: (ab→ax by)"]
+}
+
+test "the editor's cancel gives back all the text that was committed" {
+  var tracker = Tracker(field("teh <cat|>"))
+  _ = tracker.update(field("teh <cats|>"))
+  _ = tracker.update(field("the <cats|>"))
+  expect tracker.cancel() == field("the cat|")
+}
+
 test "a commit that comes with the next composition isn't placed by a caret inside it" {
   expect tracked(["|", "<きょう|>", "<[今日]>", "今日<は|>", "今日は|"])
     == ["composition: (→今日)", "composition: 今日(→は)"]
