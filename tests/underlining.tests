@@ -189,3 +189,61 @@ test "letters that I leave alone stay in place, in every short session" {
     expect_followed(style, text, caret, actions)
   }
 }
+
+// What a keyboard may do by itself, anywhere in the field.
+type Step = by_hand(Action) | insert(u8, Key) | respell(u8)
+
+type Steps = List<Step> where it.size <= 12
+
+fn Keyboard.correct(edit self, removed: Span, inserted: Str) {
+  Span { start, end } = @selection
+  growth = inserted.size - (removed.end - removed.start)
+  @text = @text[..removed.start] + inserted + @text[removed.end..]
+  @marks = numbered(@text)
+  @typed = none
+  is_moved = removed.end <= start
+  @select(if is_moved { Span(start + growth, end + growth) } else { Span.caret(start) })
+}
+
+// Each digit is in the text just once, and no key types one.
+fn expect_no_digit_lost(style: Style, caret: Int, steps: [Step]) {
+  text = "12 345 67"
+  var keyboard = Keyboard { style, text, marks: numbered(text), selection: Span.caret(caret) }
+  keyboard.select(keyboard.selection)
+  var editor = Editor { tracker: Tracker(keyboard.field()), text, marks: numbered(text) }
+  for step in steps {
+    size = keyboard.text.size
+    match step {
+      :by_hand(action) => keyboard.act(action, editor)
+      :insert(pick, key) => keyboard.correct(Span.caret(Int(pick) % (size + 1)), key.text)
+      :respell(pick) => if size > 0 {
+        keyboard.correct(Span(Int(pick) % size, Int(pick) % size + 1), "k")
+      }
+    }
+
+    _ = editor.report(keyboard.field())
+    expect keyboard.text.bytes.filter(byte => byte.is_digit() and not editor.text.has(byte)) == []
+  }
+}
+
+test "the editor never loses text that's still in the field" (
+  style: Style,
+  caret: u8,
+  steps: Steps,
+) {
+  expect_no_digit_lost(style, Int(caret) % 10, steps)
+}
+
+test "the editor never loses text that's still in the field, in every short session" {
+  set_time_limit(120s)
+  style = each(Style.whole_word, :up_to_caret)
+  actions: List<Action> = [:press(:o), :press(:space), :backspace, :step_left, :step_right]
+  places: List<u8> = [1, 4, 5, 8]
+  choices = actions.map(action => Step.by_hand(action))
+    + places.map(at => Step.insert(at, :space))
+    + places.map(at => Step.respell(at))
+  for number in 0..choices.size.pow(4) {
+    steps = List.filled_by(4, place => choices[number / choices.size.pow(place) % choices.size])
+    expect_no_digit_lost(style, 5, steps)
+  }
+}
