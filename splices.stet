@@ -7,6 +7,13 @@ import ./field { Span }
 // Keeps the first `head` bytes and the last `tail` bytes of a text, and replaces what's between.
 internal data Splice { head: Size, tail: Size }
 
+// The splice that replaces just this span of the text.
+internal fn around(span: Span, text: Str) -> Splice {
+  proved require span.is_in(text)
+
+  Splice { head: span.start, tail: text.size - span.end }
+}
+
 // Whether the splice turns the old text into the new.
 internal fn Splice.fits(self, old_text: Str, new_text: Str) -> Bool {
   @head + @tail <= min(old_text.size, new_text.size)

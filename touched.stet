@@ -5,7 +5,7 @@ import ./edits { Edit }
 import ./field { Field }
 import ./inference { edit_of, infer }
 import ./keystrokes { deletion_label }
-import ./splices { Splice }
+import ./splices { Splice, around }
 
 // No key changed anything outside the splice.
 internal data Touched { splice: Splice, is_one_place: Bool = true }
@@ -24,6 +24,18 @@ internal fn Touched.with_key(self, old_field: Field, new_field: Field) -> Touche
     splice: Splice { head: min(@splice.head, key.head), tail: min(@splice.tail, key.tail) },
     is_one_place: @is_one_place and key.span_in(text).touches(@splice.span_in(text)),
   }
+}
+
+// Follows the underline from one report to the next, when text beside it has been committed.
+internal fn Touched.moved(self, old_field: Field, new_field: Field, committed: Field) -> Touched? {
+  previous = around(try old_field.composing, old_field.text)
+  composing = around(try new_field.composing, new_field.text)
+  splice = Splice {
+    head: try Size.of(@splice.head + composing.head - previous.head),
+    tail: try Size.of(@splice.tail + composing.tail - previous.tail),
+  }
+
+  if splice.fits(committed.text, new_field.text) { Touched { ..self, splice } } else { none }
 }
 
 // Returns the inferred edit, unless that strays from where the keys are known to have been.

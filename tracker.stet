@@ -1,11 +1,12 @@
 // Follows a field through time, and holds back what a keyboard is still composing.
 
 import ./drags
-import ./edits { Edit, without }
+import ./edits { Edit }
 import ./field { Field, Span }
 import ./inference { infer }
 import ./keystrokes
-import ./splices { Splice }
+import ./partial { without_composition, without_new_text }
+import ./splices { around }
 import ./touched { Touched, infer_within }
 
 // `committed` is the field as of the last edit that was reported, so it has the same text as an
@@ -62,7 +63,11 @@ pub fn Tracker.update(edit self, take field: Field) -> Edit? {
 
   is_tap = @is_tap(field)
   var change: Edit? = none, touched = @touched_in(field)
-  if @settled_part(field, touched) is some(settled) {
+  if touched is none and @with_change_beside(field) is some(settled) {
+    change = infer(@committed, settled)
+    touched = @touched?.moved(@shown, field, settled) else Touched.by_one_key(settled, field)
+    @committed = settled
+  } else if @settled_part(field, touched) is some(settled) {
     change = @edit_to(settled, if settled.text == @shown.text { @touched } else { touched })
     @committed = Field.settled(settled.text, next_selection(settled, field))
     touched = Touched.by_one_key(@committed, field)
@@ -129,6 +134,24 @@ fn Tracker.under_composition(self) -> Span? {
   around(try @shown.composing, @shown.text).span_in(@committed.text)
 }
 
+// Returns the committed field with a change that was made beside a composition that goes on.
+fn Tracker.with_change_beside(self, field: Field) -> Field? {
+  claim if result is some(settled) {
+    settled.composing is none
+      and settled.text != field.text
+      and field.composing is some(span)
+      and differs_only_in(span, field.text, settled.text)
+  }
+
+  composing = try field.composing
+  if has_moved_on(@shown, field, composing) { return none }
+  if around(composing, field.text).fits(@committed.text, field.text) { return none }
+
+  // If the underline holds no input, then all of the report is committed, selection and all.
+  settled = try without_composition(@committed, @shown.text, try @shown.composing, field)
+  if settled.text == field.text { none } else { settled }
+}
+
 // Returns the field without its provisional input, or none if all that changed is provisional.
 fn Tracker.settled_part(self, field: Field, touched: Touched?) -> Field? {
   composing = field.composing else return @as_keyboard_left_it(field)
@@ -141,7 +164,14 @@ fn Tracker.settled_part(self, field: Field, touched: Touched?) -> Field? {
 
   if has_moved_on(@shown, field, composing) { return @shown }
   if around(composing, field.text).fits(@committed.text, field.text) { return none }
-  without_new_text(@committed, @as_last_edited(field) else field, composing, touched)
+  without_new_text(
+    @committed,
+    @shown.text,
+    @under_composition(),
+    @as_last_edited(field) else field,
+    composing,
+    touched,
+  )
 }
 
 // Whether the report undoes all that was waiting. Input over a selection may just be spelled like
@@ -197,26 +227,6 @@ fn next_selection(settled: Field, field: Field) -> Span {
   composing = field.composing else return settled.selection
   replaced = around(composing, field.text).span_in(settled.text)
   if replaced.is_empty() and replaced.is_in(settled.text) { replaced } else { settled.selection }
-}
-
-// The splice that replaces just this span of the text.
-fn around(span: Span, text: Str) -> Splice {
-  proved require span.is_in(text)
-
-  Splice { head: span.start, tail: text.size - span.end }
-}
-
-// Takes out whatever is both new and being composed. The rest of that span was there before.
-fn without_new_text(committed: Field, field: Field, composing: Span, touched: Touched?) -> Field {
-  proved require composing.is_in(field.text)
-
-  change = infer_within(touched, committed, field) else return field
-  if change.label == :drag { return field }
-
-  start = max(composing.start, change.at)
-  end = min(composing.end, change.at + change.inserted.size)
-  if start >= end { return field }
-  Field.settled(without(field.text, Span(start, end)), Span.caret(start))
 }
 
 // Whether `other` is `text` with something else, or nothing, in place of the span.

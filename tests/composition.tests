@@ -107,13 +107,25 @@ test "part of a composition can be committed while the rest goes on" {
   expect tracked(["|", "<今日はいい|>", "今日は<いい|>", "今日は|"]) == ["composition: (→今日は)"]
 }
 
+test "the first part of a composition to be committed replaces all of the selection" {
+  expect tracked(["[abc]", "<k|>", "っ<k|>", "っか|"])
+    == ["composition: (abc→っ)", "composition: っ(→か)"]
+  expect tracked(["[いい]", "<今日はいい|>", "今日は<いい|>"]) == ["composition: (いい→今日は)"]
+  expect tracked(["[今日の朝]", "<[今日]はあの>", "今日は<[あの]>"])
+    == ["composition: (今日の朝→今日は)"]
+}
+
+test "part of a reconversion can be committed, and the rest goes on waiting" {
+  expect tracked(["<今日はいい|>", "<京は良|>", "京は<良|>"]) == ["composition: (今日はいい→京は)"]
+}
+
 test "a Korean consonant can move on to the next syllable" {
   expect tracked(["|", "<ㅎ|>", "<하|>", "<한|>", "하<나|>", "하나|"])
     == ["composition: (→하)", "composition: 하(→나)"]
 }
 
 test "a correction that comes with the start of a composition is reported without it" {
-  expect tracked(["teh|", "the <c|>"]) == ["correction: (teh→the )"]
+  expect tracked(["teh|", each("the <c|>", "the <h|>")]) == ["correction: (teh→the )"]
 }
 
 test "a correction elsewhere leaves the underlined word alone" {
@@ -131,7 +143,9 @@ test "text that stays underlined when its word is split isn't new input" {
   expect tracked(["<alot|>", "a <lot|>", "a lot|"]) == ["correction: (alot→a lot)"]
   expect tracked(["<cafe|>", "<cafe>\u{301}|", "cafe\u{301}|"]) == ["typing: caf(e→e\u{301})"]
   expect tracked(["<a|b>", "<ax|b>", "<axb|>", "<axby|>", "<ax|by>", "ax <|by>", "ax |by"])
-    == ["composition: (ab→ax by)"]
+    == ["composition: a(b→x by)"]
+  expect tracked(["<abc|>d", "<xbc|>d", "<xb|>cy"]) == ["composition: (abcd→xbcy)"]
+  expect tracked(["o[a1 ]2", "<o|a1k> 2", "o <|a1k> 2"]) == ["composition: o(a1→ a1k) 2"]
 }
 
 test "the editor's cancel gives back all the text that was committed" {

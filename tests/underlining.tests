@@ -200,7 +200,6 @@ fn Keyboard.correct(edit self, removed: Span, inserted: Str) {
   growth = inserted.size - (removed.end - removed.start)
   @text = @text[..removed.start] + inserted + @text[removed.end..]
   @marks = numbered(@text)
-  @typed = none
   is_moved = removed.end <= start
   @select(if is_moved { Span(start + growth, end + growth) } else { Span.caret(start) })
 }
@@ -211,7 +210,9 @@ fn expect_no_digit_lost(style: Style, caret: Int, steps: [Step]) {
   var keyboard = Keyboard { style, text, marks: numbered(text), selection: Span.caret(caret) }
   keyboard.select(keyboard.selection)
   var editor = Editor { tracker: Tracker(keyboard.field()), text, marks: numbered(text) }
+  var replaced = ""
   for step in steps {
+    keyboard.typed = none  // That's only for following marks.
     size = keyboard.text.size
     match step {
       :by_hand(action) => keyboard.act(action, editor)
@@ -221,8 +222,14 @@ fn expect_no_digit_lost(style: Style, caret: Int, steps: [Step]) {
       }
     }
 
-    _ = editor.report(keyboard.field())
-    expect keyboard.text.bytes.filter(byte => byte.is_digit() and not editor.text.has(byte)) == []
+    // Input takes the place of selected text, even if it's partly spelled like it.
+    before = copy editor.tracker.committed
+    if editor.report(keyboard.field()) is not none {
+      replaced.add(before.text[before.selection.start..before.selection.end])
+    }
+
+    kept = editor.text + replaced
+    expect keyboard.text.bytes.filter(byte => byte.is_digit() and not kept.has(byte)) == []
   }
 }
 
