@@ -42,6 +42,10 @@ fn main() {
   keys = [start, shortened, retyped, Field(retyped.text, middle)]
   check("retyping in a run", keys, :composition, Span(repeats - 1, repeats))
 
+  split = Field("{letters} {letters}", Span.caret(word.end), Span(repeats + 1, word.end))
+  joined = Field(start.text, Span.caret(2 * repeats), Span(0, 2 * repeats))
+  check("splitting a long word", [joined, split], :correction, Span(0, 2 * repeats))
+
   misspelled = at_end("{letters}x{letters} ")
   corrected = at_end("{letters}y{letters} ")
   check("one long word", [misspelled, corrected], :correction, Span(0, 2 * repeats + 1))
