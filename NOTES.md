@@ -1,7 +1,9 @@
 # Notes
 
 ## Open questions about the spec
-- **Should an edit that spans several changes be as narrow as it can be?** If I type the missing `l` into an underlined `helo`, tap at its end and commit with a space, the edit replaces the whole word. We keep that, since it changes text in two places and the edit does span them.
+- **Should an edit that spans several changes be as narrow as it can be?** If I type the missing `l` into an underlined `helo`, tap at its end and commit with a space, the edit replaces the whole word, so `hel` loses its formatting though no key touched it. That sits badly with rule 7. We keep it, since the ticket on taps said that several places still give one edit, and that all other answers stay. The alternative is to replace only `o` with `lo `.
+- **Is retyped text a cancel?** If I delete the selected `cat` of an underlined `catdog`, and the next report has `cat` again, underlined by itself, we report the deletion and then new input. If that was an undo, it should give no edit. The alternative is to give none, and then to miss real input that's spelled like the selection.
+- **Is an underlined letter new, if the old word ended with it?** If one report turns `helo` into `hello o` and underlines the `o`, we take that `o` for the old one. So it's reported early, and canceling it gives an edit. The alternative would delete old text in reports that look the same, such as `alot` to `a whole lot`.
 
 ## Rules that must always hold
 1. Applying the edit to the old text gives exactly the new text, and there's no edit if the text is the same.
@@ -13,16 +15,16 @@
 7. What I type or delete in an underlined word is reported where I did it, wherever I tap before it's committed.
 
 ## Other rules that a user would notice
-- A character is what a person sees (a grapheme cluster). So typing an accent onto `e` replaces the `e` with `é`, and is still labeled typing.
+- A character is what a person sees (a grapheme cluster). So typing an accent onto `e` replaces the `e` with `é`, and is still labeled typing. Such a key changes no other character, and replaces all of a selection.
 - Typing `a` over a selected `a` is no edit.
 - If a canceled composition cost the selected text, that deletion is reported.
 - An edit agrees with both selections if it's made at the old one and leaves the new one, if it drags the selected text, or if it's elsewhere and the selection stays with its text.
 - If no edit agrees, the smallest is reported, as near to the new selection as it can be. It's never stretched to reach a caret.
 - Changes in several places at once are one edit that spans them all, unless they're a drag.
-- A correction covers whole words, and the key that set it off if both come in one report. In Chinese, Japanese, Korean, Thai, Lao, Khmer and Burmese it covers only the characters that changed.
-- A closing bracket or a selected completion that comes with a typed character is part of the typing.
+- A correction covers whole words, and the key that set it off if both come in one report. In Chinese, Japanese, Korean, Thai, Lao, Khmer and Burmese it covers only the characters that changed. An apostrophe is part of a word, even as a quotation mark, and an emoji never is.
+- A selected completion that comes with a typed character is part of the typing. So is a closing bracket, if nothing was selected.
 - Text that ends up all selected, or all after the caret, is a paste or a replacement, even if it's one character.
-- A drag may lose or gain one space at each of its two places. If the platform reports it in two steps, it's two edits.
+- A drag may take one space away with it, and gain one where it lands, which the new selection may take in. An underline doesn't change it. If the platform reports it in two steps, it's two edits.
 - A selection may be given backward, and a caret may be between the code points of one character.
 - Underlining text that's already there isn't an edit. A change to underlined text, or a backspace that starts the underlining, waits for the commit.
 - Keys that work in one place in an underlined word, such as a backspace and then a letter, rewrite nothing else. If they're in several places, the edit may take in the rest of their word.
@@ -31,5 +33,7 @@
 - A tap that moves the underline too has no bearing either, if what's waiting was typed or deleted at the selection.
 - A committed composition that only removes text is labeled as that kind of deletion.
 - If a keyboard commits part of its input and goes on composing the rest, the committed part is an edit of its own.
+- A correction beside a composition that goes on is an edit of its own, with its own label, and the input goes on waiting.
+- If a word is split, and the half that stays underlined may hold old text, all of it is committed. Input that's reported early is better than text that's lost.
 - If one report commits a composition and starts the next with new input, the next edit is placed at that input, wherever the selection last was.
 - A tracker that starts during a composition takes all of the field's text as committed.
