@@ -96,6 +96,10 @@ test "a drag within an underlined word is still a drag when it's committed" {
   expect tracked(["<te[h]>", "<t[h]e>", "the|"]) == ["drag: t(→h)e(h→)"]
 }
 
+test "input over a selection isn't a drag, even if it's the same letters in another order" {
+  expect tracked(["k[kaa]", "k<aa|k>", "kaak|"]) == ["composition: k(kaa→aak)"]
+}
+
 test "an undo somewhere else is no composition, though the selected word is underlined" {
   expect tracked(["no no <[x]>", "|no x"]) == ["other: (no →)no x"]
   expect tracked(["a b <[x]>", "a no |b x"]) == ["other: a (→no )b x"]
