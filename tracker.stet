@@ -210,9 +210,11 @@ fn Tracker.as_keyboard_left_it(self, field: Field) -> Field {
 // Returns the field as it was when its text last changed, if a key or a drag explains that.
 fn Tracker.as_last_edited(self, field: Field) -> Field? {
   edited = if field.text == @shown.text { @without_taps() } else { field }
-  is_explained =
-    keystrokes.find(@committed, edited) is not none or drags.find(@committed, edited) is not none
-  if is_explained { edited } else { none }
+  if keystrokes.find(@committed, edited) is not none { return edited }
+
+  // Input that stands in for the selection is no drag, even if it rearranges its letters.
+  if @shown.text != @committed.text and @under_composition() == @committed.selection { return none }
+  if drags.find(@committed, edited) is none { none } else { edited }
 }
 
 fn Tracker.without_taps(self) -> Field { Field.settled(@shown.text, @before_taps) }
