@@ -53,6 +53,7 @@ test "typing between a letter and its accent rewrites no more than it has to" {
 test "a key pressed inside a character stays by the caret, even in a run" {
   expect inferred("ककक|ि", "कककक|ि") == "typing: कक(→क)कि"
   expect inferred("कककक|ि", "ककक|ि") == "backspace: कक(क→)कि"
+  expect inferred("aa|a", "aa\u{301}|aaa") == "typing: a(→a\u{301}a)aa"
 }
 
 test "a selection is replaced whole, even if what's typed joins the character before it" {

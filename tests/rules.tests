@@ -67,9 +67,11 @@ fn expect_place(change: Edit, old_field: Field, new_field: Field) {
 
   // A key that changes part of a character leaves every other character alone.
   candidates = every_replacement(old_field.text, new_field.text, code_point_breaks)
+  var allowed = copy rivals
   if keystroke_among(candidates, old_field, new_field) is some(key) {
     around_key = rivals.filter(rival => rival.covers(key)).min_by(rival => rival.size())
     expect around_key is some(characters) and characters.covers(found)
+    allowed.retain(rival => around_key is some(bounds) and bounds.covers(rival))
 
     // All that was selected is gone.
     if not was.is_empty() {
@@ -79,7 +81,7 @@ fn expect_place(change: Edit, old_field: Field, new_field: Field) {
   }
 
   least = rivals.map(rival => rival.size()).min()
-  smallest = rivals.filter(rival => rival.size() == least)
+  smallest = allowed.filter(rival => rival.size() == least)
   if change.label == :drag {
     expect_drag(change, old_field, new_field)
   } else if change.label == :correction {
