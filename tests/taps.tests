@@ -60,8 +60,24 @@ test "moving through converted text changes nothing" {
 
 test "changes in several places are one edit that spans them" {
   typed: List<Str> = ["a hel|o", "a <hel|o>", "a <hell|o>", "a <|hello>", "a <s|hello>"]
-  expect at_commit(typed + ["a s|hello"]) == "composition: a (helo→shello)"
-  expect at_commit(typed + ["a <shello|>", "a shello|"]) == "composition: a (helo→shello)"
+  expect at_commit(typed + ["a s|hello"]) == "composition: a (hel→shell)o"
+  expect at_commit(typed + ["a <shello|>", "a shello|"]) == "composition: a (hel→shell)o"
+}
+
+test "keys in two places rewrite only the stretch between them" {
+  expect at_commit(["a hel|o", "a <hel|o>", "a <hell|o>", "a <hello|>", "a hello |"])
+    == "composition: a hel(o→lo )"
+  expect at_commit([
+    "ac|omodate", "<ac|omodate>", "<acc|omodate>", "<accom|odate>", "<accomm|odate>",
+    "<accommodate|>", "accommodate|",
+  ]) == "composition: ac(om→comm)odate"
+  expect at_commit([
+    "tomm|orrrow", "<tomm|orrrow>", "<tom|orrrow>", "<tomorrr|ow>", "<tomorr|ow>", "tomorr|ow",
+  ]) == "composition: tom(morrr→orr)ow"
+}
+
+test "a key that commits keeps to its stretch after the selection was retyped" {
+  expect at_commit(["<s[ca]t>", "<sc|t>", "<sca|t>", "sca|"]) == "composition: s(cat→ca)"
 }
 
 test "deleting and then typing in one place rewrites nothing else" {
@@ -84,6 +100,8 @@ test "a key that commits is placed by the tap before it" {
 
 test "a word that's corrected after some typing is still replaced whole" {
   expect at_commit(["<tex|>", "<te|>", "<teh|>", "the |"]) == "composition: (tex→the )"
+  expect at_commit(["a re|ieve", "a <re|ieve>", "a <rec|ieve>", "a <recieve|>", "a receive |"])
+    == "composition: a (reieve→receive )"
 }
 
 fn pressed(label: Label, removed: Span, inserted: Str) -> Edit {
