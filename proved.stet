@@ -289,56 +289,72 @@ pub fn type_and_tap(
   tracker.update(ending)
 }
 
-// One key, and the field that it left.
-pub data Press { made: Edit, field: Field }
+// A report, and the key that it came from. There's no key if it's a tap.
+pub data Step { key: Edit?, field: Field }
 
-// Whether the key was pressed at the selection of `before`, and leaves a change waiting in the
-// word.
-spec fn is_press_in_word(press: Press, before: Field, underlined: Field) -> Bool {
-  press.field.text != before.text
-    and press.field.text != underlined.text
-    and press.made.turns(before.text, press.field.text)
-    and is_keystroke(press.made, before.selection, press.field.selection)
-    and underlined.composing is some(word)
-    and not word.is_empty()
-    and composes_between(press.field, underlined.text, word.start, underlined.text.size - word.end)
+// Whether the step only moves the selection, or is a key at the selection that `before` has.
+spec fn is_key_or_tap(step: Step, before: Field) -> Bool {
+  key = step.key else return step.field.text == before.text
+  step.field.text != before.text
+    and key.turns(before.text, step.field.text)
+    and is_keystroke(key, before.selection, step.field.selection)
 }
 
-// Presses any number of keys in a row in an underlined word, and commits. Returns whether the edit
-// leaves alone all the text that they did.
-pub fn type_a_run(underlined: Field, presses: [Press], ending: Field) -> Bool {
-  proved require presses.size > 0
-  proved require every at, press in presses {
-    is_press_in_word(press, if at == 0 { underlined } else { presses[at - 1].field }, underlined)
+// Returns the stretch from the leftmost place that keys have changed to the rightmost, once the
+// step is counted. There's none until the first key.
+fn with_step(stretch: Splice?, step: Step, before: Field) -> Splice? {
+  proved require is_key_or_tap(step, before)
+
+  key = step.key else return stretch
+  place = Splice { head: key.removed.start, tail: before.text.size - key.removed.end }
+  earlier = stretch else return place
+  Splice { head: min(earlier.head, place.head), tail: min(earlier.tail, place.tail) }
+}
+
+// Presses keys and taps in an underlined word, in any order. The last step takes the underline
+// away, or is a tap on another word. Returns whether there's no edit until then, and then one that
+// leaves alone every character outside the stretch that the keys worked in.
+pub fn press_keys_and_tap(underlined: Field, steps: [Step], last: Step) -> Bool {
+  proved require every at, step in steps {
+    is_key_or_tap(step, field_before(at, steps, underlined))
+      and goes_on_composing(step.field, field_before(at, steps, underlined), underlined.text)
   }
 
-  proved require ending.text == presses[presses.size - 1].field.text and ending.composing is none
+  proved require is_key_or_tap(last, field_before(steps.size, steps, underlined))
+  proved require last.field.composing is none
+    or (last.key is none and leaves_word(last.field, field_before(steps.size, steps, underlined)))
   claim result
 
-  var tracker = Tracker(underlined)
-  var kept = Splice { head: underlined.text.size, tail: underlined.text.size }
-  for at, press in presses {
+  var tracker = Tracker(underlined), stretch: Splice? = none
+  for at, step in steps {
     invariant tracker.committed.text == underlined.text
-    invariant tracker.committed.selection == underlined.selection
-    invariant tracker.shown == if at == 0 { underlined } else { presses[at - 1].field }
-    invariant if at == 0 {
-      tracker.touched is none
-        and kept.head == underlined.text.size
-        and kept.tail == underlined.text.size
+    invariant tracker.shown == field_before(at, steps, underlined)
+    invariant if stretch is some(keys) {
+      tracker.touched?.splice == keys and keys.fits(underlined.text, tracker.shown.text)
     } else {
-      tracker.touched is some(touched)
-        and touched.splice == kept
-        and touched.is_one_place
-        and kept.fits(underlined.text, tracker.shown.text)
-        and kept.span_in(tracker.shown.text).covers(tracker.shown.selection)
+      tracker.touched is none
+        and tracker.shown.text == underlined.text
+        and tracker.shown.selection == tracker.committed.selection
     }
 
-    kept.head = min(kept.head, press.made.removed.start)
-    kept.tail = min(kept.tail, tracker.shown.text.size - press.made.removed.end)
-    if tracker.update(press.field) is not none { return false }
+    stretch = with_step(stretch, step, tracker.shown)
+    if tracker.update(step.field) is not none { return false }
+
+    // Keys that have undone one another are forgotten, which only makes the stretch narrower.
+    if step.field.text == underlined.text and tracker.touched is none { stretch = none }
   }
 
-  change = tracker.update(ending) else return false
-  if not kept.is_whole(underlined.text, ending.text) { return true }
-  change.at == change.removed.start and kept.span_in(underlined.text).covers(change.removed)
+  stretch = with_step(stretch, last, tracker.shown)
+  change = tracker.update(last.field) else return last.field.text == underlined.text
+  keys = stretch else return false
+  characters = keys.with_whole_characters(underlined.text, last.field.text)
+  tracker.committed.text == last.field.text
+    and change.at == change.removed.start
+    and characters.span_in(underlined.text).covers(change.removed)
+}
+
+spec fn field_before(at: Int, steps: [Step], first: Field) -> Field {
+  require 0 <= at <= steps.size
+
+  if at == 0 { first } else { steps[at - 1].field }
 }

@@ -77,12 +77,9 @@ fn Keyboard.replace(edit self, removed: Span, inserted: Str) {
   @marks = spliced(@marks, change)
   @typed = typed
 
-  // Changes in several places are one edit, which may cover their words.
+  // Changes in several places are one edit, which may cover what's between them.
   @is_one_place = @is_one_place and touches(earlier, removed)
-  if not @is_one_place {
-    words = @words_around(typed)
-    @marks[words.start..words.end].fill(none)
-  }
+  if not @is_one_place { @marks[typed.start..typed.end].fill(none) }
 
   @select(Span.caret(removed.start + inserted.size))
 }
