@@ -8,7 +8,7 @@ import ./keystrokes { deletion_label }
 import ./splices { Splice, around }
 
 // No key changed anything outside the splice.
-internal data Touched { splice: Splice, is_one_place: Bool = true }
+internal data Touched { splice: Splice }
 
 // Returns none if the text is the same, or if no key explains its change.
 internal fn Touched.by_one_key(old_field: Field, new_field: Field) -> Touched? {
@@ -16,13 +16,19 @@ internal fn Touched.by_one_key(old_field: Field, new_field: Field) -> Touched? {
   Touched { splice: try keystrokes.find(old_field, new_field) }
 }
 
+// Returns what's left of a run of keys that was committed in part. It goes at the committed caret,
+// wherever a tap has put the real one.
+internal fn Touched.held_back(committed: Field, field: Field) -> Touched? {
+  if committed.text == field.text { return none }
+  splice = around(committed.selection, committed.text)
+  if splice.fits(committed.text, field.text) { Touched { splice } } else { none }
+}
+
 // Adds the key that turned one field into the other, or returns none if no key did.
 internal fn Touched.with_key(self, old_field: Field, new_field: Field) -> Touched? {
   key = try keystrokes.find(old_field, new_field)
-  text = old_field.text
   Touched {
     splice: Splice { head: min(@splice.head, key.head), tail: min(@splice.tail, key.tail) },
-    is_one_place: @is_one_place and key.span_in(text).touches(@splice.span_in(text)),
   }
 }
 
@@ -35,7 +41,13 @@ internal fn Touched.moved(self, old_field: Field, new_field: Field, committed: F
     tail: try Size.of(@splice.tail + composing.tail - previous.tail),
   }
 
-  if splice.fits(committed.text, new_field.text) { Touched { ..self, splice } } else { none }
+  if splice.fits(committed.text, new_field.text) { Touched { splice } } else { none }
+}
+
+// Takes in the rest of each character, or returns none if the fields differ somewhere else too.
+internal fn Touched.widened(self, old_field: Field, new_field: Field) -> Touched? {
+  if not @splice.fits(old_field.text, new_field.text) { return none }
+  Touched { splice: @splice.with_whole_characters(old_field.text, new_field.text) }
 }
 
 // Returns the inferred edit, unless that strays from where the keys are known to have been.
@@ -48,22 +60,15 @@ internal fn infer_within(touched: Touched?, old_field: Field, new_field: Field) 
 
   claim if result is some(change)
       and touched is some(keys)
-      and keys.is_one_place
-      and keys.splice.fits_whole(old_field.text, new_field.text) {
-    change.at == change.removed.start and keys.splice.span_in(old_field.text).covers(change.removed)
+      and keys.splice.fits(old_field.text, new_field.text) {
+    characters = keys.splice.with_whole_characters(old_field.text, new_field.text)
+    change.at == change.removed.start and characters.span_in(old_field.text).covers(change.removed)
   }
 
   change = try infer(old_field, new_field)
-  Touched { splice, is_one_place } = touched else return change
-  if not splice.fits(old_field.text, new_field.text) { return change }
-
-  whole = splice.with_whole_characters(old_field.text, new_field.text)
+  Touched { splice: whole } = touched?.widened(old_field, new_field) else return change
   removed = whole.span_in(old_field.text)
-
-  // An edit that spans several places may take in the rest of their word.
-  is_in_place =
-    removed.covers(change.removed) or (not is_one_place and change.removed.covers(removed))
-  if is_in_place and change.label != :drag { return change }
+  if removed.covers(change.removed) and change.label != :drag { return change }
 
   is_deletion = whole.span_in(new_field.text).is_empty()
   label = if is_deletion { deletion_label(removed, old_field.selection) } else { :composition }

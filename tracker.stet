@@ -68,9 +68,11 @@ pub fn Tracker.update(edit self, take field: Field) -> Edit? {
     touched = @touched?.moved(@shown, field, settled) else Touched.by_one_key(settled, field)
     @committed = settled
   } else if @settled_part(field, touched) is some(settled) {
-    change = @edit_to(settled, if settled.text == @shown.text { @touched } else { touched })
+    keys = if settled.text == @shown.text { @touched } else { touched?.widened(@committed, field) }
+    change = @edit_to(settled, keys)
     @committed = Field.settled(settled.text, next_selection(settled, field))
-    touched = Touched.by_one_key(@committed, field)
+    held_back = if touched is none { none } else { Touched.held_back(settled, field) }
+    touched = Touched.by_one_key(@committed, field) else held_back
   }
 
   if change is not none or not is_tap { @before_taps = field.selection }
@@ -115,10 +117,8 @@ fn Tracker.touched_in(self, field: Field) -> Touched? {
 fn Tracker.edit_to(self, settled: Field, touched: Touched?) -> Edit? {
   // What's committed just as it was last shown may have been tapped since it was typed.
   ending = if settled == @shown { @as_keyboard_left_it(settled) } else { settled }
-  if not @has_provisional_input() { return infer(@committed, ending) }
-
   var change = try infer_within(touched, @committed, ending)
-  if @is_input(change) { change.label = :composition }
+  if @has_provisional_input() and @is_input(change) { change.label = :composition }
   change
 }
 

@@ -13,10 +13,10 @@ const before = "x "
 const after = " y"
 
 // No key has changed the first `head` bytes of the word, or its last `tail` bytes.
-data Word { text: Text, selection: Span, head: Int, tail: Int }
+data Word { original: Text, text: Text, selection: Span, head: Int, tail: Int }
 
 fn Word.new(text: Str, selection: Span) -> Word {
-  Word { text, selection, head: text.size, tail: text.size }
+  Word { original: text, text, selection, head: text.size, tail: text.size }
 }
 
 fn shifted(span: Span) -> Span { Span(before.size + span.start, before.size + span.end) }
@@ -49,21 +49,23 @@ fn Word.replace(edit self, removed: Span, inserted: Str) {
   @selection = Span.caret(removed.start + inserted.size)
 }
 
-// The part of the old text that the keys worked in, widened to whole characters of both texts.
-fn Word.stretch(self, old_text: Str, new_text: Str) -> Span {
-  growth = new_text.size - old_text.size
-  old_breaks = breaks(old_text)
-  new_breaks = breaks(new_text)
-  start = old_breaks.last_where(at => at <= before.size + @head and new_breaks.has(at))
-  least_end = old_text.size - after.size - @tail
-  end = old_breaks.first_where(at => at >= least_end and new_breaks.has(at + growth))
+// The part of the old text that the keys worked in, widened to whole characters of all the texts.
+fn Word.stretch(self, old_text: Str, others: [Text]) -> Span {
+  starts = breaks(old_text).filter(at => others.all(text => breaks(text).has(at)))
+  ends = breaks(old_text).filter(at => {
+    others.all(text => breaks(text).has(at + text.size - old_text.size))
+  })
+
+  start = starts.last_where(at => at <= before.size + @head)
+  end = ends.first_where(at => at >= old_text.size - after.size - @tail)
   Span(start else panic("0 is a break"), end else panic("a text's end is a break"))
 }
 
 fn expect_within_stretch(edit tracker: Tracker, word: Word, field: Field) {
   old_text = copy tracker.committed.text
   change = tracker.update(field) else return
-  stretch = word.stretch(old_text, change.apply(old_text))
+  others = [before + word.original + after, change.apply(old_text), field.text]
+  stretch = word.stretch(old_text, others)
   expect change.at == change.removed.start
   expect stretch.start <= change.removed.start and change.removed.end <= stretch.end
 }
@@ -116,14 +118,8 @@ test "keys change nothing outside their stretch, in any two places" {
 }
 
 // What the underline leaves is committed early, so there may be several edits.
-test "keys change nothing outside their stretch, wherever a tap moves the underline" (
-  pieces: Pieces,
-  pick: u8,
-  actions: Actions,
-  last_tap: u8,
-) {
-  text = joined(pieces)
-  var word = Word(text, picked(text, pick)), tracker = Tracker(word.underlined())
+fn expect_narrow_edits(start: Word, actions: [Action], last_tap: u8) {
+  var word = copy start, tracker = Tracker(start.underlined())
   for action in actions {
     word.act(action)
     expect tracker.update(word.underlined()) is none
@@ -135,4 +131,23 @@ test "keys change nothing outside their stretch, wherever a tap moves the underl
     expect_within_stretch(edit tapped, word, word.field(underline))
     expect_within_stretch(edit tapped, word, word.field(none))
   }
+}
+
+test "keys change nothing outside their stretch, wherever a tap moves the underline" (
+  pieces: Pieces,
+  pick: u8,
+  actions: Actions,
+  last_tap: u8,
+) {
+  text = joined(pieces)
+  expect_narrow_edits(Word(text, picked(text, pick)), actions, last_tap)
+}
+
+test "keys inside a character keep to it, even if they're committed in two parts" {
+  expect_narrow_edits(
+    Word("🇩\r🇩\u{301}", Span.caret(9)),
+    [:press(:carriage), :press(:half_flag)],
+    0,
+  )
+  expect_narrow_edits(Word("\u{200d}a", Span.caret(0)), [:press(:joiner), :press(:other_letter)], 0)
 }

@@ -80,6 +80,11 @@ test "a key that commits keeps to its stretch after the selection was retyped" {
   expect at_commit(["<s[ca]t>", "<sc|t>", "<sca|t>", "sca|"]) == "composition: s(cat→ca)"
 }
 
+test "keys keep to their stretch after a tap has committed some of them" {
+  expect tracked(["<a|b>", "<ax|b>", "<axy|b>", "ax<yb|>", "axyb|"])
+    == ["composition: a(→x)b", "composition: ax(→y)b"]
+}
+
 test "deleting and then typing in one place rewrites nothing else" {
   typed: List<Str> = ["a helk|", "a <helk|>", "a <hel|>", "a <help|>"]
   expect at_commit(typed + ["a help|"]) == "composition: a hel(k→p)"
