@@ -1,8 +1,9 @@
 // Reports that have both a key in the underlined word and a correction somewhere else.
 
-import typist { Tracker }
+import typist { Edit, Field, Span, Tracker }
 
 import ./notation { field, tracked }
+import ./samples { picked, selections }
 
 test "a key goes on waiting when a correction comes with it" {
   typed: List<Str> = ["teh hel|o", "teh <hel|o>", "the <hell|o>"]
@@ -41,10 +42,16 @@ fn is_all_committed(states: [Str]) -> Bool {
 test "a report that can't be taken apart is all committed" {
   // There's a correction on each side.
   expect is_all_committed(["teh <hel|o> teh", "the <hell|o> the"])
+  expect is_all_committed(["omw <|on> teh", "on my way <|n> the"])
   expect is_all_committed(["hve <a|> teh", "have <a|> the"])
+
+  // Text that's only added before the underline might have been committed from it.
+  expect is_all_committed(["hi <hel|o>", "hi there <hell|o>"])
 
   // The underline is new, or has moved.
   expect is_all_committed(["teh hel|o", "the <hell|o>"])
+  expect is_all_committed(["i I|", "I <It|>"])
+  expect is_all_committed(["12 <3|>45", "12k <3|>5"])
   expect is_all_committed(["omw a|", "on my way <an|>"])
   expect is_all_committed(["<hel|>o teh", "<hell|o> the"])
   expect is_all_committed(["teh cat|", "teh cat<c|>", "the <catc|>"])
@@ -54,4 +61,128 @@ test "a report that can't be taken apart is all committed" {
   expect is_all_committed(["<alot|>", "a <lots|>"])
   expect is_all_committed(["<isat|>", "is <a|>"])
   expect is_all_committed(["teh <recieve|>", "the <receive|>"])
+}
+
+test "letters that leave the underline don't pass for a deletion and a correction" {
+  expect tracked(["<h[elo]> teh", "<h|>elo the"]) == ["other: helo t(eh→he)"]
+  expect tracked(["<t[o]>", "<t|>k"]) == ["other: t(o→k)"]
+  expect tracked(["some <thing|>", "something <t|>"]) == ["correction: (some thing→something )"]
+}
+
+test "a key and a correction are taken apart in text without spaces" {
+  expect tracked(["今日<はい|>", "京<は|>", "京は|"])
+    == ["correction: (今日→京)はい", "backspace: 京は(い→)"]
+}
+
+test "new input goes on waiting, though the correction before it dropped one of its letters" {
+  expect tracked(["whiat|", each("what <i|>", "what <is|>")]) == ["correction: (whiat→what )"]
+  expect tracked(["helllo |", each("hello <l|>", "hello <all|>")])
+    == ["correction: (helllo→hello) "]
+  expect tracked(["i|", "I <think|>"]) == ["correction: (i→I )"]
+}
+
+table Correction | wrong: Str   | right: Str {
+  swap           | "teh"        | "the"
+  longer         | "helo"       | "hello"
+  shorter        | "helllo"     | "hello"
+  capital        | "i"          | "I"
+  apostrophe     | "dont"       | "don’t"
+  split          | "alot"       | "a lot"
+  join           | "some thing" | "something"
+  shortcut       | "omw"        | "on my way"
+}
+
+table Word        | text: Str {
+  one_letter      | "a"
+  misspelled      | "helo"
+  repeated        | "ooo"
+  like_correction | "them"
+  accented        | "lét"
+}
+
+table Key        | text: Str {
+  o              | "o"
+  e              | "e"
+  paste          | "ll"
+  backspace      | ""
+  forward_delete | ""
+}
+
+type Side = left | right
+
+// What's underlined, and the selection within it.
+data Input { text: Text, selection: Span }
+
+fn Input.after(self, key: Key) -> Input {
+  var head = copy @text[..@selection.start], tail = @text[@selection.end..]
+  if @selection.is_empty() and key == :backspace { _ = head.pop() }
+  if @selection.is_empty() and key == :forward_delete { _ = tail.next_char() }
+  Input { text: head + key.text + tail, selection: Span.caret(head.size + key.text.size) }
+}
+
+fn Input.beside(self, other: Str, side: Side) -> Field {
+  head = if side == :left { "so {other} " } else { "" }
+  tail = if side == :right { " {other} so" } else { "" }
+  selection = Span(head.size + @selection.start, head.size + @selection.end)
+  Field(head + @text + tail, selection, Span(head.size, head.size + @text.size))
+}
+
+// The key comes after the last of the inputs.
+fn expect_taken_apart(inputs: [Input], key: Key, correction: Correction, side: Side) {
+  var together = Tracker(inputs[0].beside(correction.wrong, side))
+  for input in inputs {
+    expect together.update(input.beside(correction.wrong, side)) is none
+  }
+
+  input = inputs[inputs.size - 1]
+  typed = input.after(key)
+  if input.text.is_empty() or typed.text == input.text { return }
+
+  var apart = copy together
+  both = typed.beside(correction.right, side)
+  expect together.update(both) == apart.update(input.beside(correction.right, side))
+  expect together.committed.text == inputs[0].beside(correction.right, side).text
+  expect apart.update(both) is none
+  expect together.committed == apart.committed
+
+  ending = Field(both.text, both.selection)
+  expect together.update(ending) == apart.update(ending)
+}
+
+test "any key and a correction give the edits that they would in two reports" {
+  correction = each(Correction.all)
+  side = each(Side.left, :right)
+  for word in Word.all {
+    for selection in selections(word.text) {
+      for key in Key.all {
+        expect_taken_apart([Input { text: word.text, selection }], key, correction, side)
+      }
+    }
+  }
+}
+
+type Action = press(Key) | tap(u8)
+
+type Actions = List<Action> where it.size <= 5
+
+test "any key and a correction give the edits that they would in two reports, after other keys" (
+  word: Word,
+  pick: u8,
+  earlier: Actions,
+  key: Key,
+  correction: Correction,
+  side: Side,
+) {
+  var input = Input { text: word.text, selection: picked(word.text, pick) }
+  var inputs: List<Input> = [input]
+  for action in earlier {
+    match action {
+      :press(pressed) => input = input.after(pressed)
+      :tap(place) => input.selection = picked(input.text, place)
+    }
+
+    inputs.push(input)
+  }
+
+  expect_taken_apart(inputs, key, correction, side)
 }

@@ -187,8 +187,9 @@ test "letters that I leave alone stay in place, in every short session" {
   }
 }
 
-// What a keyboard may do by itself, anywhere in the field.
-type Step = by_hand(Action) | insert(u8, Key) | respell(u8)
+// What a keyboard may do by itself, anywhere in the field. If it skips a report, the next has two
+// steps in it.
+type Step = by_hand(Action) | insert(u8, Key) | respell(u8) | skip_report
 
 type Steps = List<Step> where it.size <= 12
 
@@ -208,8 +209,9 @@ fn expect_no_digit_lost(style: Style, caret: Int, steps: [Step]) {
   keyboard.select(keyboard.selection)
   var editor = Editor { tracker: Tracker(keyboard.field()), text, marks: numbered(text) }
   var replaced = ""
-  for step in steps {
+  for at, step in steps {
     keyboard.typed = none  // That's only for following marks.
+    spaces = keyboard.text.count(" ")
     size = keyboard.text.size
     match step {
       :by_hand(action) => keyboard.act(action, editor)
@@ -217,6 +219,20 @@ fn expect_no_digit_lost(style: Style, caret: Int, steps: [Step]) {
       :respell(pick) => if size > 0 {
         keyboard.correct(Span(Int(pick) % size, Int(pick) % size + 1), "k")
       }
+      :skip_report => {}
+    }
+
+    // A cancel is always reported, or a digit that it brought back would look just like a typed
+    // one.
+    is_skipped =
+      steps.get(at - 1) == :skip_report and step is not (:skip_report | :by_hand(:cancel))
+    if is_skipped { continue }
+
+    // One report that moves a space past a digit is just what a correction and a key would give, as
+    // from `12 <|3>` to `1 <2|3>`. No tracker could tell them apart.
+    if editor.tracker.shown.text.count(" ") == keyboard.text.count(" ")
+        and keyboard.text.count(" ") != spaces {
+      return
     }
 
     // Input takes the place of selected text, even if it's partly spelled like it.
@@ -246,6 +262,7 @@ test "the editor never loses text that's still in the field, in every short sess
   choices = actions.map(action => Step.by_hand(action))
     + places.map(at => Step.insert(at, :space))
     + places.map(at => Step.respell(at))
+    + [Step.skip_report]
   for number in 0..choices.size.pow(4) {
     steps = List.filled_by(4, place => choices[number / choices.size.pow(place) % choices.size])
     expect_no_digit_lost(style, 5, steps)
