@@ -100,11 +100,11 @@ fn is_inside_word(text: Str, at: Int) -> Bool {
   is_word(left) and is_word(right)
 }
 
-fn is_word(text: Str) -> Bool {
+internal fn is_word(text: Str) -> Bool {
   not text.is_empty() and unicode.split_prefix_where(text, is_word_part).1.is_empty()
 }
 
-fn is_word_part(char: Char) -> Bool {
+internal fn is_word_part(char: Char) -> Bool {
   // Most of these have no spaces, so a word would run on for a whole sentence. A Korean keyboard
   // rewrites one syllable at a time.
   if unicode.script(char) is :han | :hiragana | :katakana | :hangul | :thai | :lao | :khmer

@@ -15,6 +15,13 @@ internal fn Span.covers(self, other: Span) -> Bool { @start <= other.start and o
 
 internal fn Span.touches(self, other: Span) -> Bool { @start <= other.end and other.start <= @end }
 
+internal fn Span.shifted(self, shift: Int) -> Span {
+  proved require Size.of(@start) is not none and Size.of(@end) is not none
+  proved require -(1 << 56) <= shift <= 1 << 56
+
+  Span(@start + shift, @end + shift)
+}
+
 internal fn Span.text_in(self, text: Str) -> Str {
   proved require @is_in(text)
 
@@ -87,6 +94,12 @@ internal fn Field.settled(take text: Text, selection: Span) -> Field {
   proved require selection.is_in(text)
 
   Field { text, selection, composing: none }
+}
+
+internal fn Field.underlined(take text: Text, selection: Span, composing: Span) -> Field {
+  proved require selection.is_in(text) and composing.is_in(text)
+
+  Field { text, selection, composing }
 }
 
 internal fn Field.selected(self) -> Str { @selection.text_in(@text) }

@@ -1,9 +1,13 @@
 // Reports that change text outside their underline. That much is committed, and the rest goes on
 // being composed.
 
+import ./corrections { is_word }
 import ./edits { without }
 import ./field { Field, Span }
-import ./splices { around }
+import ./letters {
+  has_lost_letter, have_char_in_common, is_like_lost_word, last_character, lost_letters,
+}
+import ./splices { around, difference, is_one_character }
 import ./touched { Touched, infer_within }
 
 // Handles a change on one side of a composition that goes on, such as a correction of an earlier
@@ -42,8 +46,9 @@ fn goes_on_beside_change(old_text: Str, previous: Span, new_text: Str, composing
 
   // Text that's only added just before the underline is a commit, and this is the next composition.
   old_text[previous.end..] == new_text[composing.end..]
-    and new_input.starts_with(old_input)
+    and new_input.strip_prefix(old_input) is some(added)
     and not new_head.starts_with(old_head)
+    and not has_lost_letter(added, old_head, new_head)
 }
 
 // Takes out whatever is both new and being composed. The rest of that span was there before.
@@ -65,17 +70,58 @@ internal fn without_new_text(
   end = min(composing.end, change.at + change.inserted.size)
   if start >= end { return field }
 
-  // An edit that covers a whole word or several places removes some text just to put it back.
-  // Reporting input early is better than deleting that. Selected text really is replaced.
   overlap = Span(start, end)
-  replaces_selection = committed.selection == change.removed or committed.selection == under
-  if not replaces_selection
-      and was_shown(composing, field.text, shown)
-      and have_char_in_common(change.removed.text_in(committed.text), overlap.text_in(field.text)) {
-    return field
+  settled = Field.settled(without(field.text, overlap), Span.caret(start))
+  if not have_char_in_common(change.removed.text_in(committed.text), overlap.text_in(field.text)) {
+    return settled
   }
 
-  Field.settled(without(field.text, overlap), Span.caret(start))
+  // An edit that covers a whole word or several places removes some text just to put it back.
+  // Reporting input early is better than deleting that. Selected text really is replaced.
+  replaces_selection = committed.selection == change.removed or committed.selection == under
+  if not replaces_selection and was_shown(composing, field.text, shown) { return field }
+
+  // A key or a second correction may have disguised the old text, so go by what would be missing.
+  keeps_selection = not replaces_selection and committed.selected() == field.selected()
+  kept = without(committed.text, if keeps_selection { Span.caret(0) } else { committed.selection })
+  may_lose_text = may_be_old(overlap, composing, field.text, kept)
+    and may_be_old(overlap, composing, field.text, shown)
+    and not follows_respelling(overlap, field.text, shown)
+  if may_lose_text { field } else { settled }
+}
+
+// Whether the new text would be short of some of the old without the span, which is part of `word`.
+fn may_be_old(span: Span, word: Span, new_text: Str, old_text: Str) -> Bool {
+  proved require span.is_in(new_text) and word.is_in(new_text)
+
+  input = span.text_in(new_text)
+  rest = without(new_text, span)
+  (taken, put) = difference(old_text, rest)
+  if has_lost_letter(input, taken, put) { return true }
+
+  is_next_word = span == word and is_word(taken.trim_end())
+  if is_next_word or not have_char_in_common(taken, input) { return false }
+
+  // A correction of another word may happen to supply the same letters, so compare words too. If
+  // both sides have changed, then not even the same word on one of them accounts for the old one.
+  is_one_side =
+    old_text.starts_with(new_text[..word.start]) or old_text.ends_with(new_text[word.end..])
+  is_like_lost_word(word.text_in(new_text), old_text, if is_one_side { rest } else { "" })
+}
+
+// Whether the span is new input after a respelled word. The respelling may have dropped one of the
+// input's letters, as it does from `whiat` to `what i`.
+fn follows_respelling(span: Span, new_text: Str, old_text: Str) -> Bool {
+  proved require span.is_in(new_text)
+
+  input = span.text_in(new_text)
+  old_head = old_text.strip_suffix(new_text[span.end..]) else return false
+  (taken, put) = difference(old_head, new_text[..span.start])
+  may_be_split =
+    (put.is_blank() and not put.is_empty()) or have_char_in_common(last_character(old_head), input)
+  is_word(taken.trim_end())
+    and not may_be_split
+    and (is_one_character(input) or lost_letters(taken, put).size <= 1)
 }
 
 // Whether the span was in the old text too, with all that's on one side of it.
@@ -90,9 +136,4 @@ fn was_shown(span: Span, new_text: Str, old_text: Str) -> Bool {
   if is_respelled and new_text.size - old_text.size >= span.end - span.start { return false }
 
   span.end <= head or new_text.size - tail <= span.start
-}
-
-fn have_char_in_common(text: Str, other: Str) -> Bool {
-  chars = Set.of(text.char_list())
-  other.chars.any(char => chars.has(char))
 }

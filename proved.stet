@@ -3,6 +3,7 @@
 
 import unicode
 
+import ./combined { before_key }
 import ./edits { Edit, Label, Utf16Edit }
 import ./field { Field, Span }
 import ./keystrokes
@@ -227,7 +228,7 @@ pub fn taps_change_no_edit(waiting: Tracker, taps: [Field], next: Field) -> Bool
   proved require every tap in taps { is_tap(tap, waiting.shown) }
   claim result
 
-  var tapped = copy waiting, untapped = copy waiting
+  var tapped = copy waiting
   for tap in taps {
     invariant tapped.committed == waiting.committed and is_tap(tapped.shown, waiting.shown)
     invariant tapped.before_taps == waiting.before_taps and tapped.touched == waiting.touched
@@ -235,12 +236,50 @@ pub fn taps_change_no_edit(waiting: Tracker, taps: [Field], next: Field) -> Bool
     if tapped.update(tap) is not none { return false }
   }
 
-  if is_key(tapped.shown, next) or is_key(untapped.shown, next) { return true }
-  tapped.update(next) == untapped.update(next)
+  if is_key(tapped.shown, next) or is_key(waiting.shown, next) { return true }
+
+  // With no key in it, the report isn't taken apart.
+  prove followed(tapped, next) == followed(waiting, next)
+  updated(tapped, next) == updated(waiting, next)
 }
 
+fn updated(waiting: Tracker, field: Field) -> Edit? {
+  claim if before_key(waiting.shown, field) is none { result == followed(waiting, field) }
+
+  var tracker = copy waiting
+  tracker.update(field)
+}
+
+fn followed(waiting: Tracker, field: Field) -> Edit? {
+  var tracker = copy waiting
+  tracker.follow(field)
+}
+
+// The key may come alone, or with a correction.
 fn is_key(before: Field, field: Field) -> Bool {
-  field.text != before.text and keystrokes.find(before, field) is not none
+  field.text != before.text
+    and (keystrokes.find(before, field) is not none or before_key(before, field) is not none)
+}
+
+// A report that's taken apart does just what two would: one with the correction, which leaves the
+// underlined word and its selection as they were, and then one with the key, which gives no edit.
+pub fn correct_and_press(waiting: Tracker, both: Field) -> Bool {
+  claim result
+
+  corrected = before_key(waiting.shown, both) else return true
+  var together = copy waiting, apart = copy waiting
+  has_same_word(corrected, waiting.shown)
+    and together.update(both) == apart.update(corrected)
+    and apart.update(both) is none
+    and together == apart
+}
+
+fn has_same_word(field: Field, before: Field) -> Bool {
+  field.composing is some(word)
+    and before.composing is some(previous)
+    and word.text_in(field.text) == previous.text_in(before.text)
+    and field.selection.start - word.start == before.selection.start - previous.start
+    and field.selection.end - word.start == before.selection.end - previous.start
 }
 
 // Whether the underline is gone, or has left a word for another.

@@ -69,6 +69,12 @@ internal fn smallest(old_text: Str, new_text: Str) -> Smallest {
   }
 }
 
+// Returns what a smallest splice takes out of the old text, and what it puts in.
+internal fn difference(old_text: Str, new_text: Str) -> (Str, Str) {
+  splice = smallest(old_text, new_text).latest.with_whole_characters(old_text, new_text)
+  (splice.span_in(old_text).text_in(old_text), splice.span_in(new_text).text_in(new_text))
+}
+
 internal fn splits_nothing(text: Str, span: Span) -> Bool {
   is_between_characters(text, span.start) and is_between_characters(text, span.end)
 }

@@ -1,5 +1,6 @@
 // Follows a field through time, and holds back what a keyboard is still composing.
 
+import ./combined { before_key, has_same_underline }
 import ./drags
 import ./edits { Edit }
 import ./field { Field, Span }
@@ -51,12 +52,33 @@ pub fn Tracker.update(edit self, take field: Field) -> Edit? {
   claim @shown == old field
 
   // The next edit is placed by where the selection really is, and not where it was before any taps.
+  // But a key that came with a correction goes on waiting, even if it spells the selection again.
+  spec has_key = before_key(old @shown, old field) is not none
   claim if result is not none and @committed.text == @shown.text {
-    @committed.selection == @shown.selection
+    @committed.selection == @shown.selection or (has_key and not @committed.selection.is_empty())
   }
 
   claim never panics
   claim terminates
+
+  // A correction and a key count as two reports. The key is underlined, so it gives no edit yet.
+  corrected = before_key(@shown, field) else return @follow(field)
+  change = @follow(corrected)
+  _ = @follow(field)
+  change
+}
+
+internal fn Tracker.follow(edit self, take field: Field) -> Edit? {
+  spec document = old @committed.text
+
+  claim if result is some(change) {
+    change.turns(document, @committed.text)
+      and change.keeps_characters_whole(document, @committed.text)
+  }
+
+  claim (result is none) == (@committed.text == document)
+  claim @shown == old field
+  claim if has_same_underline(old field, old @shown) { result is none }
 
   // Platforms often report one state twice.
   if field == @shown { return none }
