@@ -42,9 +42,31 @@ fn main() {
   keys = [start, shortened, retyped, Field(retyped.text, middle)]
   check("retyping in a run", keys, :composition, Span(repeats - 1, repeats))
 
+  places = [
+    start,
+    Field(typed.text, typed.selection, word),
+    Field(typed.text, Span.caret(7), word),
+    Field("aaaaaaab{typed.text[7..]}", Span.caret(8)),
+  ]
+  check("keys in two places", places, :composition, Span(7, repeats))
+
   split = Field("{letters} {letters}", Span.caret(word.end), Span(repeats + 1, word.end))
   joined = Field(start.text, Span.caret(2 * repeats), Span(0, 2 * repeats))
   check("splitting a long word", [joined, split], :correction, Span(0, 2 * repeats))
+
+  // The key is canceled, which leaves just the correction.
+  beside =
+    Field("{letters}x {letters}", Span.caret(repeats + 9), Span(repeats + 2, 2 * repeats + 2))
+  both =
+    Field("{letters}y a{letters}", Span.caret(repeats + 10), Span(repeats + 2, 2 * repeats + 3))
+  canceled = at_end("{letters}y {letters}")
+  check("a key and a correction", [beside, both, canceled], :correction, Span(0, repeats + 1))
+
+  words = "b ".repeat(repeats)
+  underline = Span(words.size + 1, words.size + 2)
+  between = Field("x{words}a {words}x", Span.caret(underline.end), underline)
+  both_sides = Field("a{words}a {words}a", between.selection, underline)
+  check("a change on each side", [between, both_sides], :other, Span(0, between.text.size))
 
   misspelled = at_end("{letters}x{letters} ")
   corrected = at_end("{letters}y{letters} ")
