@@ -1,18 +1,18 @@
 # Notes
 
 ## Open questions about the spec
-- **Should an edit that spans several changes be as narrow as it can be?** If I type the missing `l` into an underlined `helo`, tap at its end and commit with a space, the edit replaces the whole word, so `hel` loses its formatting though no key touched it. That sits badly with rule 7. We keep it, since the ticket on taps said that several places still give one edit, and that all other answers stay. The alternative is to replace only `o` with `lo `.
-- **Is retyped text a cancel?** If I delete the selected `cat` of an underlined `catdog`, and the next report has `cat` again, underlined by itself, we report the deletion and then new input. If that was an undo, it should give no edit. The alternative is to give none, and then to miss real input that's spelled like the selection.
-- **Is an underlined letter new, if the old word ended with it?** If one report turns `helo` into `hello o` and underlines the `o`, we take that `o` for the old one. So it's reported early, and canceling it gives an edit. The alternative would delete old text in reports that look the same, such as `alot` to `a whole lot`.
+- **Is a letter new, if a correction drops the same one just beside it?** `cats <|un>` to `cat <s|un>` is a correction and a key, or else a space that moved. We take it for the first, so the old `s` is deleted and the new one waits. If the space moved, that breaks rule 8. The alternative is to commit all of such a report, even when it really was a key.
 
 ## Rules that must always hold
 1. Applying the edit to the old text gives exactly the new text, and there's no edit if the text is the same.
 2. An edit never splits a character, in the old text or in the new.
 3. When several edits would do, one that agrees with both selections wins. So what I type, paste or delete at my selection is reported there, even in a run of the same letter.
 4. What I'm still composing isn't reported, and it becomes one edit when I commit it.
-5. A composition that I cancel leaves no edit behind.
+5. A composition that I cancel leaves no edit behind, apart from the limits that README.md gives.
 6. An editor that applies every edit has the same text as the field whenever nothing is being composed.
 7. What I type or delete in an underlined word is reported where I did it, wherever I tap before it's committed.
+8. My editor never loses committed text that's still in the field, unless I had selected it.
+9. Keys in an underlined word change nothing outside the stretch that they worked in, wherever I tap.
 
 ## Other rules that a user would notice
 - A character is what a person sees (a grapheme cluster). So typing an accent onto `e` replaces the `e` with `é`, and is still labeled typing. Such a key changes no other character, and replaces all of a selection.
@@ -27,13 +27,15 @@
 - A drag may take one space away with it, and gain one where it lands, which the new selection may take in. An underline doesn't change it. If the platform reports it in two steps, it's two edits.
 - A selection may be given backward, and a caret may be between the code points of one character.
 - Underlining text that's already there isn't an edit. A change to underlined text, or a backspace that starts the underlining, waits for the commit.
-- Keys that work in one place in an underlined word, such as a backspace and then a letter, rewrite nothing else. If they're in several places, the edit may take in the rest of their word.
+- The stretch that keys worked in runs from the leftmost place that they changed to the rightmost, in whole characters, and counts a key that commits. An edit that would stray outside it becomes exactly that stretch. A suggestion or a correction still covers its whole word.
 - If the text is back as it was before a composition, that's a cancel, wherever the underline is. But input that replaced a selection and is only spelled like it goes on waiting, until I tap.
 - Once a composition's text has changed for the last time, moving the caret or the selection has no bearing on its edit. What I do next is placed by where my selection really is.
 - A tap that moves the underline too has no bearing either, if what's waiting was typed or deleted at the selection.
 - A committed composition that only removes text is labeled as that kind of deletion.
 - If a keyboard commits part of its input and goes on composing the rest, the committed part is an edit of its own.
 - A correction beside a composition that goes on is an edit of its own, with its own label, and the input goes on waiting.
+- If one report has a key in the underlined word and a correction on one side, it counts as two, with the correction first.
+- A report isn't taken apart if both sides changed, if the underline is new or was empty, if text was only added just before it, or if letters may have crossed its edge. All of it is then committed, unless the underlined input is plainly new.
 - If a word is split, and the half that stays underlined may hold old text, all of it is committed. Input that's reported early is better than text that's lost.
 - If one report commits a composition and starts the next with new input, the next edit is placed at that input, wherever the selection last was.
 - A tracker that starts during a composition takes all of the field's text as committed.

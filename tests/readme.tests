@@ -12,3 +12,12 @@ test "the table of labels in README.md is right" {
   expect tracked(["|", "<ねこ|>", "猫|"]) == ["composition: (→猫)"]
   expect inferred("|a b c", "a |c") == "other: a (b →)c"
 }
+
+test "the limits on canceling in README.md are right" {
+  expect tracked(["[cat]dog", "<|dog>", "<cat|>dog", "cat|dog"])
+    == ["deletion: (cat→)dog", "composition: (→cat)dog"]
+  expect tracked(["<helo|>", "hello <o|>", "hello |"])
+    == ["other: hel(→lo )o", "backspace: hello (o→)"]
+  expect tracked(["teh <hel|o> teh", "the <hell|o> the", "the hel|o the"])
+    == ["other: t(eh helo teh→he hello the)", "backspace: the hel(l→)o the"]
+}
