@@ -21,7 +21,6 @@ proof fn units_grow(text: Str, start: Int, end: Int) {
   claim units_before(start, text) < units_before(end, text)
 
   spec between = text.bytes[start..end]
-  utf8_part(text.bytes, start, end)
   utf16_join(text.bytes[..start], between)
 }
 
