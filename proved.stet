@@ -325,6 +325,13 @@ pub fn type_and_tap(
     _ = tracker.update(tap)
   }
 
+  // These keep the search short. The last report has no key, and the earlier one is found exactly.
+  prove before_key(tracker.shown, ending) is none
+  proof a_keystroke_is_found_where_it_was_made(
+    tracker.committed,
+    Field.settled(typed.text, typed.selection),
+    made,
+  )
   tracker.update(ending)
 }
 
@@ -354,6 +361,7 @@ fn with_step(stretch: Splice?, step: Step, before: Field) -> Splice? {
 // away, or is a tap on another word. Returns whether there's no edit until then, and then one that
 // leaves alone every character outside the stretch that the keys worked in.
 pub fn press_keys_and_tap(underlined: Field, steps: [Step], last: Step) -> Bool {
+  proved require underlined.composing is not none
   proved require every at, step in steps {
     is_key_or_tap(step, field_before(at, steps, underlined))
       and goes_on_composing(step.field, field_before(at, steps, underlined), underlined.text)

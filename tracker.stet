@@ -90,8 +90,7 @@ internal fn Tracker.follow(edit self, take field: Field) -> Edit? {
     touched = @touched?.moved(@shown, field, settled) else Touched.by_one_key(settled, field)
     @committed = settled
   } else if @settled_part(field, touched) is some(settled) {
-    keys = if settled.text == @shown.text { @touched } else { touched?.widened(@committed, field) }
-    change = @edit_to(settled, keys)
+    change = @edit_to(settled, @keys_behind(settled, field, touched))
     @committed = Field.settled(settled.text, next_selection(settled, field))
     held_back = if touched is none { none } else { Touched.held_back(settled, field) }
     touched = Touched.by_one_key(@committed, field) else held_back
@@ -134,6 +133,15 @@ fn Tracker.touched_in(self, field: Field) -> Touched? {
   if @touched is some(earlier) { return earlier.with_key(@shown, field) }
   is_first = @shown.text == @committed.text and @shown.selection == @committed.selection
   if is_first { Touched.by_one_key(@shown, field) } else { none }
+}
+
+// Returns the stretch that the edit for the settled part of the field has to keep to.
+fn Tracker.keys_behind(self, settled: Field, field: Field, touched: Touched?) -> Touched? {
+  if settled.text == @shown.text { return @touched }
+
+  // If nothing was underlined there's one key at most, and its selections are enough to place it.
+  if @shown.composing is none { return none }
+  if settled.text == field.text { touched } else { touched?.widened(@committed, field) }
 }
 
 fn Tracker.edit_to(self, settled: Field, touched: Touched?) -> Edit? {
