@@ -21,3 +21,8 @@ test "the limits on canceling in README.md are right" {
   expect tracked(["teh <hel|o> teh", "the <hell|o> the", "the hel|o the"])
     == ["other: t(eh helo teh→he hello the)", "backspace: the hel(l→)o the"]
 }
+
+test "the limits on keeping committed text in README.md are right" {
+  expect tracked(["cats <|un>", "cat <s|un>"]) == ["correction: (cats→cat) un"]
+  expect tracked(["o|n omw", "<ot|n> on my way"]) == ["other: o(n omw→ on my way)"]
+}
