@@ -72,7 +72,7 @@ pub fn Edit.to_utf16(self, text: Str) -> Utf16Edit fails BadSpan {
   }
 }
 
-fn Edit.after_removal(self, text: Str) -> Text fails BadSpan {
+internal fn Edit.after_removal(self, text: Str) -> Text fails BadSpan {
   if not @removed.is_in(text) { fail BadSpan { span: @removed } }
   rest = without(text, @removed)
   if not rest.is_boundary(@at) { fail BadSpan { span: Span.caret(@at) } }

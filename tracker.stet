@@ -3,10 +3,11 @@
 import ./combined { before_key, has_same_underline }
 import ./drags
 import ./edits { Edit }
-import ./field { Field, Span }
+import ./field { BadSpan, Field, Span }
 import ./inference { infer }
 import ./keystrokes
 import ./partial { without_composition, without_new_text }
+import ./remote { Received, Replacement }
 import ./splices { around }
 import ./touched { Touched, infer_within }
 
@@ -30,7 +31,7 @@ pub type Tracker {
   claim @before_taps.is_in(@shown.text)
 
 // All of the field's text counts as committed. Start a new tracker whenever the editor sets the
-// field's text itself.
+// field's text itself, unless a tracker told it to.
 pub fn Tracker.new(take field: Field) -> Tracker {
   claim result.committed.text == (old field).text and result.shown == old field
 
@@ -112,6 +113,28 @@ pub fn Tracker.cancel(edit self) -> Field {
   @touched = none
   @committed
 }
+
+// Takes a collaborator's edit, whose positions count in the committed text. The editor has to
+// update the field before it passes on another report. It fails, and changes nothing, if the edit's
+// positions don't fit that text.
+pub fn Tracker.receive(edit self, change: Edit) -> Received fails BadSpan {
+  _ = change.after_removal(@committed.text)
+
+  has_clash = @shown.composing is not none
+  dropped_input = has_clash and @shown.text != @committed.text
+  if has_clash { _ = @cancel() }
+
+  if change.at == change.removed.start {
+    @take_in(Replacement { removed: change.removed, inserted: change.inserted })
+  } else {
+    @take_in(Replacement { removed: change.removed, inserted: "" })
+    @take_in(Replacement { removed: Span.caret(change.at), inserted: change.inserted })
+  }
+
+  Received { field: @shown, patch: if has_clash { none } else { change }, dropped_input }
+}
+
+fn Tracker.take_in(edit self, theirs: Replacement) { self = Tracker(theirs.made_in(@committed)) }
 
 // Input that stands in for the selection counts even while it happens to be spelled the same.
 fn Tracker.has_provisional_input(self) -> Bool {

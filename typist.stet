@@ -7,6 +7,7 @@ must only panic explicitly
 import ./edits
 import ./field
 import ./inference
+import ./remote
 import ./tracker
 
 pub type Span = field.Span
@@ -15,6 +16,7 @@ pub type Field = field.Field
 pub type Label = edits.Label
 pub type Edit = edits.Edit
 pub type Utf16Edit = edits.Utf16Edit
+pub type Received = remote.Received
 pub type Tracker = tracker.Tracker
 
 // Returns the likeliest edit between two states of a field, or none if the text is the same.

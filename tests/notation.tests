@@ -38,12 +38,36 @@ pub fn inferred(old_marked: Str, new_marked: Str) -> Text {
 
 // Gives a tracker each state in turn, and describes the edits that it reports.
 pub fn tracked(states: [Str]) -> List<Text> {
-  var tracker = Tracker(field(states[0])), reported = List<Text>()
+  var tracker = Tracker(field(states[0])), edits = List<Text>()
   for state in states[1..] {
     text = copy tracker.committed.text
     change = tracker.update(field(state))
-    if change is not none { reported.push(described(change, text)) }
+    if change is not none { edits.push(described(change, text)) }
   }
 
-  reported
+  edits
+}
+
+// A collaborator's edit.
+pub fn replacing(start: Int, end: Int, inserted: Str) -> Edit {
+  Edit { label: :other, removed: Span(start, end), at: start, inserted }
+}
+
+pub fn inserting(at: Int, inserted: Str) -> Edit { replacing(at, at, inserted) }
+
+pub fn dragging(start: Int, end: Int, at: Int, inserted: Str) -> Edit {
+  Edit { label: :drag, removed: Span(start, end), at, inserted }
+}
+
+// Returns a tracker that has been given each state in turn, none of which may give an edit.
+pub fn waiting(states: [Str]) -> Tracker {
+  var tracker = Tracker(field(states[0]))
+  for state in states[1..] { expect tracker.update(field(state)) is none }
+  tracker
+}
+
+// Gives the tracker one more state, and describes its edit.
+pub fn reported(edit tracker: Tracker, state: Str) -> Text {
+  text = copy tracker.committed.text
+  described(tracker.update(field(state)), text)
 }
