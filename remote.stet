@@ -1,4 +1,4 @@
-// A collaborator's edit, and where it leaves my selection.
+// A collaborator's edit, and where it leaves my selection and my composition.
 
 import ./edits { Edit }
 import ./field { Field, Span }
@@ -14,15 +14,41 @@ pub data Received {
   dropped_input: Bool,
 }
 
+// Whether their edit disturbs the piece of committed text that a composition stands in for.
+internal fn clashes(change: Edit, piece: Span) -> Bool {
+  removed = change.removed
+  landing = if change.at <= removed.start {
+    change.at
+  } else {
+    change.at + removed.end - removed.start
+  }
+
+  (not removed.is_empty() and removed.start < piece.end and piece.start < removed.end)
+    or (not change.inserted.is_empty() and piece.start < landing < piece.end)
+}
+
 // One stretch of a text that they replaced. A drag is two of these.
 internal data Replacement { removed: Span, inserted: Str }
 
-// Returns the field with the replacement made in it.
-internal fn Replacement.made_in(self, field: Field) -> Field {
-  proved require @removed.is_in(field.text)
+internal fn Replacement.made_in(self, text: Str) -> Text {
+  proved require @removed.is_in(text)
 
-  text = field.text[..@removed.start] + @inserted + field.text[@removed.end..]
-  Field.settled(text, @carried(field.selection))
+  text[..@removed.start] + @inserted + text[@removed.end..]
+}
+
+// If the piece is just a place, their text goes before it only if it replaces text there.
+internal fn Replacement.is_before(self, piece: Span) -> Bool {
+  @removed.end <= piece.start and @removed.start < piece.end
+}
+
+// A selection within the composition moves as that does, which is by `shift`.
+internal fn Replacement.carried_beside(
+  self,
+  composition: Span,
+  shift: Int,
+  selection: Span,
+) -> Span {
+  if composition.covers(selection) { selection.shifted(shift) } else { @carried(selection) }
 }
 
 // Returns where the selection is afterward.

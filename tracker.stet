@@ -7,7 +7,7 @@ import ./field { BadSpan, Field, Span }
 import ./inference { infer }
 import ./keystrokes
 import ./partial { without_composition, without_new_text }
-import ./remote { Received, Replacement }
+import ./remote { Received, Replacement, clashes }
 import ./splices { around }
 import ./touched { Touched, infer_within }
 
@@ -120,21 +120,53 @@ pub fn Tracker.cancel(edit self) -> Field {
 pub fn Tracker.receive(edit self, change: Edit) -> Received fails BadSpan {
   _ = change.after_removal(@committed.text)
 
-  has_clash = @shown.composing is not none
+  has_clash = @under_composition() is some(piece) and clashes(change, piece)
   dropped_input = has_clash and @shown.text != @committed.text
   if has_clash { _ = @cancel() }
 
+  var patch = copy change
   if change.at == change.removed.start {
-    @take_in(Replacement { removed: change.removed, inserted: change.inserted })
+    patch.removed = @take_in(Replacement { removed: change.removed, inserted: change.inserted })
+    patch.at = patch.removed.start
   } else {
-    @take_in(Replacement { removed: change.removed, inserted: "" })
-    @take_in(Replacement { removed: Span.caret(change.at), inserted: change.inserted })
+    landing = Span.caret(change.at)
+    patch.removed = @take_in(Replacement { removed: change.removed, inserted: "" })
+    patch.at = @take_in(Replacement { removed: landing, inserted: change.inserted }).start
   }
 
-  Received { field: @shown, patch: if has_clash { none } else { change }, dropped_input }
+  Received { field: @shown, patch: if has_clash { none } else { patch }, dropped_input }
 }
 
-fn Tracker.take_in(edit self, theirs: Replacement) { self = Tracker(theirs.made_in(@committed)) }
+// Makes a replacement that doesn't clash, and returns its place in the field's own text.
+fn Tracker.take_in(edit self, theirs: Replacement) -> Span {
+  underline = @shown.composing else {
+    self = Tracker(Field.settled(theirs.made_in(@committed.text), theirs.carried(@shown.selection)))
+    return theirs.removed
+  }
+
+  piece = around(underline, @shown.text).span_in(@committed.text)
+  is_before = theirs.is_before(piece)
+
+  // Only a replacement of nothing with nothing can be inside the piece.
+  if not is_before and theirs.removed.start < piece.end { return Span.caret(underline.start) }
+
+  place = theirs.removed.shifted(if is_before { 0 } else { underline.end - piece.end })
+  patch = Replacement { removed: place, inserted: theirs.inserted }
+  shift = if is_before { theirs.growth() } else { 0 }
+  committed = Field.settled(
+    theirs.made_in(@committed.text),
+    theirs.carried_beside(piece, shift, @committed.selection),
+  )
+  shown = Field.underlined(
+    patch.made_in(@shown.text),
+    patch.carried_beside(underline, shift, @shown.selection),
+    underline.shifted(shift),
+  )
+  before_taps = patch.carried_beside(underline, shift, @before_taps)
+  touched = @touched?.moved(@shown, shown, committed)
+  self = Tracker { committed, shown, before_taps, touched }
+  place
+}
 
 // Input that stands in for the selection counts even while it happens to be spelled the same.
 fn Tracker.has_provisional_input(self) -> Bool {

@@ -55,6 +55,81 @@ test "a drag counts as its deletion and then its insertion" {
   expect after(["[a]bc"], dragging(2, 3, 1, "c")) == field("[a]cb")
 }
 
+test "I go on composing through their edits" {
+  var tracker = waiting(["I like |.", "I like <ねこ|>."])
+  expect_patch(edit tracker, replacing(0, 1, "We"), "We like <ねこ|>.", replacing(0, 1, "We"))
+  expect_patch(edit tracker, replacing(8, 9, "!"), "We like <ねこ|>!", replacing(14, 15, "!"))
+  expect reported(edit tracker, "We like 猫|!") == "composition: We like (→猫)!"
+}
+
+test "my key is still reported where I made it, whatever taps came after it" {
+  var tracker = waiting(["a bo|ok", "a <bo|ok>", "a <boo|ok>", "a <booo|k>"])
+  expect_patch(edit tracker, replacing(0, 1, "my"), "my <booo|k>", replacing(0, 1, "my"))
+  expect_patch(edit tracker, inserting(7, "s"), "my <booo|k>s", inserting(8, "s"))
+  expect reported(edit tracker, "my booo|ks") == "composition: my bo(→o)oks"
+}
+
+test "their text isn't taken for mine, though it's the same" {
+  var tracker = waiting(["ab|", "ab<k|>"])
+  expect_patch(edit tracker, inserting(2, "k"), "ab<k|>k", inserting(3, "k"))
+  var canceled = copy tracker
+  expect reported(edit canceled, "ab|k") == "nothing"
+  expect reported(edit tracker, "abk|k") == "composition: ab(→k)k"
+}
+
+test "their text goes before the underline at the piece's start, and after it at its end" {
+  expect after(["a<|bc>d", "a<|c>d"], inserting(1, "x")) == field("ax<|c>d")
+  expect after(["a[bc]d", "a<|>d"], inserting(1, "x")) == field("ax<|>d")
+  expect after(["a[bc]d", "a<|>d"], inserting(3, "x")) == field("a<|>xd")
+  expect after(["a<[bc]>d"], replacing(3, 4, "x")) == field("a<[bc]>x")
+}
+
+test "at a place their text goes after my input, unless it replaces text just before it" {
+  composing: List<Str> = ["a|b", "a<|k>b"]
+  expect after(composing, inserting(1, "x")) == field("a<|k>xb")
+  expect after(composing, replacing(1, 2, "x")) == field("a<|k>x")
+  expect after(composing, replacing(0, 1, "xy")) == field("xy<|k>b")
+  expect after(["a<|>b"], inserting(1, "x")) == field("a<|>xb")
+}
+
+test "a selection that reaches outside the underline stays with its text" {
+  expect after(["a|bc", "a<k|>bc", "a<k>b|c"], inserting(2, "x")) == field("a<k>b|xc")
+  expect after(["a|bc", "a<k|>bc", "a<[k>b]c"], inserting(1, "x")) == field("a<[k>xb]c")
+  expect after(["a|bc", "a<k|>bc", "[a<k]>bc"], replacing(0, 1, "xy")) == field("xy<[k]>bc")
+}
+
+test "a drag is one patch, and the editor's cancel keeps it" {
+  var tracker = waiting(["one [two] end", "one <t|> end"])
+  expect_patch(edit tracker, dragging(7, 11, 0, "end "), "end one <t|>", dragging(5, 9, 0, "end "))
+  expect tracker.cancel() == field("end one [two]")
+}
+
+test "the caret that a cancel restores moves with the underline" {
+  var tracker = waiting(["a <|bc>", "a <k|bc>"])
+  expect_patch(edit tracker, inserting(2, "x"), "a x<k|bc>", inserting(2, "x"))
+  expect tracker.cancel() == field("a x|bc")
+}
+
+test "an edit that changes nothing doesn't clash" {
+  expect after(["<ab|c>", "<a|c>"], inserting(2, "")) == field("<a|c>")
+}
+
+test "an edit clashes if it cuts into the piece, or removes text on both sides of the place" {
+  word: List<Str> = ["a bc| d", "a <bck|> d"]
+  place: List<Str> = ["ab|cd", "ab<k|>cd"]
+  (states, change, marked) = each(
+    (word, replacing(1, 3, ""), "ac| d"),
+    (word, replacing(3, 4, "c"), "a bc| d"),
+    (word, inserting(3, "x"), "a bxc| d"),
+    (word, dragging(0, 2, 1, "a"), "bac| d"),
+    (word, dragging(2, 4, 0, "bc"), "bca | d"),
+    (place, replacing(1, 3, "x"), "ax|d"),
+  )
+  var tracker = waiting(states)
+  expect tracker.receive(change)
+    == Received { field: field(marked), patch: none, dropped_input: true }
+}
+
 test "on a clash their edit wins" {
   var tracker = waiting(["a hel|o", "a <hel|o>", "a <hell|o>"])
   expect tracker.receive(replacing(2, 6, "hello"))
