@@ -2,7 +2,7 @@
 
 import typist { Edit, Field, Label, Span, Tracker }
 
-import ./samples { Pieces, joined, picked, selections }
+import ./samples { Pieces, code_point_breaks, joined, picked, selections }
 
 table Word | text: Str {
   short    | "a"
@@ -148,6 +148,43 @@ test "an editor that applies every edit stays in step" (first: State, states: Li
 
     rest = document.strip_prefix(field.text[..composing.start])
     expect rest is some(text) and text.ends_with(field.text[composing.end..])
+  }
+}
+
+// A collaborator's replacement or drag, anywhere in the text.
+data Remote { removed: u8, at: u8?, inserted: Pieces }
+
+fn Remote.edit_of(self, text: Str) -> Edit {
+  removed = picked(text, @removed)
+  landings = code_point_breaks(text[..removed.start] + text[removed.end..])
+  at = @at.map(pick => landings[Int(pick) % landings.size]) else removed.start
+  Edit { label: :other, removed, at, inserted: joined(@inserted) }
+}
+
+type Event = report(State) | receive(Remote)
+
+type Events = List<Event> where it.size <= 16
+
+test "an editor that applies their edits and mine stays in step" (first: State, events: Events) {
+  var tracker = Tracker(first.field()), document = joined(first.pieces), field = first.field()
+  for event in events {
+    match event {
+      :report(state) => {
+        field = state.field()
+        if tracker.update(field) is some(change) { document = change.apply(document) }
+      }
+      :receive(remote) => {
+        change = remote.edit_of(document)
+        document = change.apply(document)
+        received = tracker.receive(change)
+        if received.patch is some(patch) { expect patch.apply(field.text) == received.field.text }
+        field = received.field
+        expect tracker.update(field) is none
+      }
+    }
+
+    expect document == tracker.committed.text
+    expect field.composing is not none or document == field.text
   }
 }
 
