@@ -41,6 +41,14 @@ internal fn Replacement.is_before(self, piece: Span) -> Bool {
   @removed.end <= piece.start and @removed.start < piece.end
 }
 
+// Returns the same stretch of the field's text, which has the underline in place of the piece. Only
+// a replacement that changes nothing can be inside the piece, and it goes before the underline.
+internal fn Replacement.place_beside(self, piece: Span, underline: Span) -> Span {
+  if @is_before(piece) { return @removed }
+  if @removed.start < piece.end { return Span.caret(underline.start) }
+  @removed.shifted(underline.end - piece.end)
+}
+
 // A selection within the composition moves as that does, which is by `shift`.
 internal fn Replacement.carried_beside(
   self,
@@ -64,3 +72,7 @@ internal fn Replacement.carried(self, selection: Span) -> Span {
 }
 
 internal fn Replacement.growth(self) -> Int { @inserted.size - (@removed.end - @removed.start) }
+
+internal fn Replacement.changes_nothing(self) -> Bool {
+  @removed.is_empty() and @inserted.is_empty()
+}

@@ -146,11 +146,9 @@ fn Tracker.take_in(edit self, theirs: Replacement) -> Span {
 
   piece = around(underline, @shown.text).span_in(@committed.text)
   is_before = theirs.is_before(piece)
+  place = theirs.place_beside(piece, underline)
+  if theirs.changes_nothing() { return place }
 
-  // Only a replacement of nothing with nothing can be inside the piece.
-  if not is_before and theirs.removed.start < piece.end { return Span.caret(underline.start) }
-
-  place = theirs.removed.shifted(if is_before { 0 } else { underline.end - piece.end })
   patch = Replacement { removed: place, inserted: theirs.inserted }
   shift = if is_before { theirs.growth() } else { 0 }
   committed = Field.settled(
@@ -163,7 +161,7 @@ fn Tracker.take_in(edit self, theirs: Replacement) -> Span {
     underline.shifted(shift),
   )
   before_taps = patch.carried_beside(underline, shift, @before_taps)
-  touched = @touched?.moved(@shown, shown, committed)
+  touched = @touched?.beside(theirs, is_before, committed.text, shown.text)
   self = Tracker { committed, shown, before_taps, touched }
   place
 }

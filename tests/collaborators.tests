@@ -69,6 +69,18 @@ test "my key is still reported where I made it, whatever taps came after it" {
   expect reported(edit tracker, "my booo|ks") == "composition: my bo(→o)oks"
 }
 
+test "if their edit comes between my key and the underline, the key stays on my side of it" {
+  var tracker = waiting(["<ooo|>", "<oooo|>", "<oo|>oo"])
+  expect_patch(edit tracker, inserting(2, "x"), "<oo|>oxo", inserting(3, "x"))
+  expect reported(edit tracker, "oo|oxo") == "composition: oo(→o)xo"
+}
+
+test "my stretch doesn't take in their text, where the underline has left part of it" {
+  var tracker = waiting(["[ab]", "<x|>", "<xb|>", "<x|>b"])
+  expect_patch(edit tracker, inserting(1, "Z"), "<x|>Zb", inserting(1, "Z"))
+  expect reported(edit tracker, "x|Zb") == "composition: (a→x)Zb"
+}
+
 test "their text isn't taken for mine, though it's the same" {
   var tracker = waiting(["ab|", "ab<k|>"])
   expect_patch(edit tracker, inserting(2, "k"), "ab<k|>k", inserting(3, "k"))

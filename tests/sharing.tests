@@ -214,3 +214,59 @@ test "what's waiting ends up as if their edits had been there from the start" (
     expect tracker == replayed
   }
 }
+
+// In a run of one letter, a tap can move the underline off a key that goes on waiting. Returns each
+// tracker that's left so, from the word `oooo`.
+fn tapped_after(key: Edit, caret: Int) -> List<Tracker> {
+  text = key.apply("oooo")
+  typed = Field(text, Span.caret(key.at + key.inserted.size), Span(0, text.size))
+  selections(text).filter_map(underline => {
+    var tracker = Tracker(Field("oooo", Span.caret(caret), Span(0, 4)))
+    expect tracker.update(typed) is none
+    is_waiting = tracker.update(Field(text, Span.caret(underline.end), underline)) is none
+    if is_waiting { tracker } else { none }
+  })
+}
+
+// Their replacement is just where the key was made, if it touches it.
+fn places_of(key: Span, theirs: Edit) -> List<Span> {
+  var places = List<Span>()
+  if key.end <= theirs.removed.start { places.push(key) }
+  if theirs.removed.end <= key.start {
+    places.push(shifted(key, theirs.inserted.size - (theirs.removed.end - theirs.removed.start)))
+  }
+
+  places
+}
+
+test "a key that the underline has left is reported where it was made, or else clear of their text" {
+  caret = each(1..=4)
+  key = each(replacing(caret, caret, "o"), replacing(caret - 1, caret, ""))
+  inserted = each("", "o", "x", "oxo")
+  for waiting in tapped_after(key, caret) {
+    for removed in selections("oooo") {
+      var tracker = copy waiting
+      theirs = replacing(removed.start, removed.end, inserted)
+      Received { field, patch, .. } = tracker.receive(theirs)
+      if patch is none { continue }
+
+      document = theirs.apply("oooo")
+      mine = tracker.update(Field(field.text, field.selection)) else panic("the key was dropped")
+      expect mine.inserted == key.inserted and mine.at == mine.removed.start
+
+      places = places_of(key.removed, theirs)
+        .filter(place => { spliced(document, place, key.inserted) == field.text })
+      if places.is_empty() {
+        expect mine.removed.end <= theirs.at or theirs.at + inserted.size <= mine.removed.start
+      } else {
+        expect places.has(mine.removed)
+
+        // The label goes by the carets, and their edit may part one from the key if it touches
+        // that.
+        if removed.end < key.removed.start or key.removed.end < removed.start {
+          expect mine.label == if key.inserted.is_empty() { :backspace } else { :composition }
+        }
+      }
+    }
+  }
+}
