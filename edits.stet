@@ -2,7 +2,7 @@
 
 import unicode
 
-import ./field { BadSpan, Span, is_same_place }
+import ./field { BadSpan, Span, in_bytes, in_units, is_same_place }
 
 // What the person most likely did.
 pub type Label =
@@ -66,10 +66,18 @@ pub fn Edit.to_utf16(self, text: Str) -> Utf16Edit fails BadSpan {
   rest = @after_removal(text)
   Utf16Edit {
     label: @label,
-    removed: Span(text[..@removed.start].utf16_size(), text[..@removed.end].utf16_size()),
+    removed: in_units(@removed, text),
     at: rest[..@at].utf16_size(),
     inserted: @inserted,
   }
+}
+
+// Takes the text from before the edit. It fails if the edit's positions don't fit that text.
+internal fn Utf16Edit.to_utf8(self, text: Str) -> Edit fails BadSpan {
+  removed = in_bytes(@removed, text)
+  if removed.end < removed.start { fail BadSpan { span: @removed } }
+  at = in_bytes(Span.caret(@at), without(text, removed)).start
+  Edit { label: @label, removed, at, inserted: @inserted }
 }
 
 internal fn Edit.after_removal(self, text: Str) -> Text fails BadSpan {

@@ -89,6 +89,14 @@ pub fn Field.from_utf16(take text: Text, selection: Span, composing: Span? = non
   Field(text, selection_in_bytes, composing_in_bytes)
 }
 
+// A Field whose positions count UTF-16 code units.
+pub data Utf16Field { text: Text, selection: Span, composing: Span? }
+
+pub fn Field.to_utf16(self) -> Utf16Field {
+  composing = if @composing is some(span) { in_units(span, @text) } else { none }
+  Utf16Field { text: @text, selection: in_units(@selection, @text), composing }
+}
+
 // Makes a field with nothing being composed, from a selection that's known to fit.
 internal fn Field.settled(take text: Text, selection: Span) -> Field {
   proved require selection.is_in(text)
@@ -112,7 +120,13 @@ fn checked(span: Span, text: Str) -> Span fails BadSpan {
   forward
 }
 
-fn in_bytes(span: Span, text: Str) -> Span fails BadSpan {
+internal fn in_units(span: Span, text: Str) -> Span {
+  proved require span.is_in(text)
+
+  Span(text[..span.start].utf16_size(), text[..span.end].utf16_size())
+}
+
+internal fn in_bytes(span: Span, text: Str) -> Span fails BadSpan {
   start = byte_offset(text, span.start) else fail BadSpan { span }
   end = byte_offset(text, span.end) else fail BadSpan { span }
   Span(start, end)

@@ -1,7 +1,7 @@
 // A collaborator's edit, and where it leaves my selection and my composition.
 
-import ./edits { Edit }
-import ./field { Field, Span }
+import ./edits { Edit, Utf16Edit }
+import ./field { Field, Span, Utf16Field }
 
 // What an editor has to do about a collaborator's edit.
 pub data Received {
@@ -13,6 +13,9 @@ pub data Received {
   // Whether the canceled composition had changed the field's text.
   dropped_input: Bool,
 }
+
+// The same, with positions that count UTF-16 code units.
+pub data Utf16Received { field: Utf16Field, patch: Utf16Edit?, dropped_input: Bool }
 
 // Whether their edit disturbs the piece of committed text that a composition stands in for.
 internal fn clashes(change: Edit, piece: Span) -> Bool {

@@ -2,12 +2,12 @@
 
 import ./combined { before_key, has_same_underline }
 import ./drags
-import ./edits { Edit }
+import ./edits { Edit, Utf16Edit }
 import ./field { BadSpan, Field, Span }
 import ./inference { infer }
 import ./keystrokes
 import ./partial { without_composition, without_new_text }
-import ./remote { Received, Replacement, clashes }
+import ./remote { Received, Replacement, Utf16Received, clashes }
 import ./splices { around }
 import ./touched { Touched, infer_within }
 
@@ -135,6 +135,17 @@ pub fn Tracker.receive(edit self, change: Edit) -> Received fails BadSpan {
   }
 
   Received { field: @shown, patch: if has_clash { none } else { patch }, dropped_input }
+}
+
+// The same, with positions that count UTF-16 code units, both in the edit and in the answer.
+pub fn Tracker.receive_utf16(edit self, change: Utf16Edit) -> Utf16Received fails BadSpan {
+  old_text = copy @shown.text
+  received = @receive(change.to_utf8(@committed.text))
+  Utf16Received {
+    field: received.field.to_utf16(),
+    patch: if received.patch is some(patch) { patch.to_utf16(old_text) } else { none },
+    dropped_input: received.dropped_input,
+  }
 }
 
 // Makes a replacement that doesn't clash, and returns its place in the field's own text.

@@ -13,10 +13,12 @@ import ./tracker
 pub type Span = field.Span
 pub type BadSpan = field.BadSpan
 pub type Field = field.Field
+pub type Utf16Field = field.Utf16Field
 pub type Label = edits.Label
 pub type Edit = edits.Edit
 pub type Utf16Edit = edits.Utf16Edit
 pub type Received = remote.Received
+pub type Utf16Received = remote.Utf16Received
 pub type Tracker = tracker.Tracker
 
 // Returns the likeliest edit between two states of a field, or none if the text is the same.

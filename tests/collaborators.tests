@@ -1,6 +1,8 @@
 // A collaborator's edits, by example.
 
-import typist { BadSpan, Edit, Field, Received, Span, Tracker }
+import typist {
+  BadSpan, Edit, Field, Received, Span, Tracker, Utf16Edit, Utf16Field, Utf16Received,
+}
 
 import ./notation { dragging, field, inserting, replacing, reported, waiting }
 
@@ -167,4 +169,38 @@ test "an edit that doesn't fit the committed text is refused, and changes nothin
   expect tracker.receive(dragging(0, 2, 2, "é")) fails BadSpan { .. }
   expect tracker == untouched
   expect reported(edit tracker, "ék|") == "composition: é(→k)"
+}
+
+fn in_units(start: Int, end: Int, at: Int, inserted: Str) -> Utf16Edit {
+  Utf16Edit { label: :other, removed: Span(start, end), at, inserted }
+}
+
+test "their edit, the field and the patch may all count UTF-16 units" {
+  var tracker = waiting(["We like |.", "We like <ねこ|>."])
+  expect tracker.receive_utf16(in_units(8, 9, 8, "!")) == Utf16Received {
+    field: Utf16Field { text: "We like ねこ!", selection: Span.caret(10), composing: Span(8, 10) },
+    patch: in_units(10, 11, 10, "!"),
+    dropped_input: false,
+  }
+}
+
+test "a drag lands at a UTF-16 position in the text without it" {
+  var tracker = waiting(["😀é[今]😀x", "😀é<k😀|>😀x"])
+  expect tracker.receive_utf16(in_units(0, 2, 4, "😀")).patch == in_units(0, 2, 6, "😀")
+  expect tracker.cancel().to_utf16()
+    == Utf16Field { text: "é今😀😀x", selection: Span(1, 2), composing: none }
+}
+
+test "a UTF-16 edit that doesn't fit is refused in its own units, and changes nothing" {
+  var tracker = waiting(["é😀|", "é😀<k|>"])
+  untouched = copy tracker
+  expect tracker.receive_utf16(in_units(0, 1, each(1, 3), "é")) fails BadSpan { .. }
+
+  span = each(Span.caret(2), Span(3, 4), Span(-1, 0), Span(3, 1))
+  _ = tracker.receive_utf16(in_units(span.start, span.end, 0, "")) catch e {
+    expect e.span == span and tracker == untouched
+    return
+  }
+
+  panic("it wasn't refused")
 }

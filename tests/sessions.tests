@@ -188,6 +188,20 @@ test "an editor that applies their edits and mine stays in step" (first: State, 
   }
 }
 
+test "an edit does the same in UTF-16 as in bytes" (first: State, last: State, remote: Remote) {
+  var in_bytes = Tracker(first.field())
+  _ = in_bytes.update(last.field())
+  var in_units = copy in_bytes
+  change = remote.edit_of(in_bytes.committed.text)
+  received = in_units.receive_utf16(change.to_utf16(in_bytes.committed.text))
+  expected = in_bytes.receive(change)
+  expect in_units == in_bytes and received.dropped_input == expected.dropped_input
+
+  field = received.field
+  expect Field.from_utf16(field.text, field.selection, field.composing) == expected.field
+  expect received.patch == expected.patch?.to_utf16(last.field().text)
+}
+
 test "a tracker gives what `infer` does while nothing is composed" (
   head: Pieces,
   removed: Pieces,
