@@ -1,7 +1,7 @@
 // Runs each kind of edit on megabytes of the most repetitive text. A step that took quadratic time
 // would keep this from finishing.
 
-import typist { Field, Label, Span, Tracker }
+import typist { Field, Label, Span, Tracker, Utf16Edit }
 
 const repeats = 1_000_000
 
@@ -19,6 +19,29 @@ fn check(name: Str, states: [Field], label: Label, removed: Span) {
   Console.print("{name}: {document.size.with_commas()} bytes in {Clock.monotonic() - started}")
   is_right = found == [(label, removed)] and document == states[states.size - 1].text
   if not is_right { fail WrongEdit { name } }
+}
+
+// They drag a letter past my input again and again, in a field of three long words.
+fn check_collaborator(letter: Str) {
+  run = letter.repeat(repeats)
+  word = Span(run.size + 1, 2 * run.size + 1 + letter.size)
+  var tracker = Tracker(Field("{run} {run} {run}", Span.caret(word.start)))
+  _ = tracker.update(Field("{run} {letter}{run} {run}", Span.caret(word.start + letter.size), word))
+
+  units = letter.utf16_size()
+  end = 3 * run.utf16_size() + 2 - units
+  drag = Utf16Edit { label: :drag, removed: Span(0, units), at: end, inserted: letter }
+  started = Clock.monotonic()
+  for _ in 0..10 {
+    if tracker.receive_utf16(drag).patch?.at != end + units { fail WrongEdit { name: "a patch" } }
+  }
+
+  size = tracker.shown.text.size.with_commas()
+  Console.print("ten of their drags: {size} bytes in {Clock.monotonic() - started}")
+  mine = tracker.update(Field(tracker.shown.text, tracker.shown.selection))
+  if mine?.inserted != letter or mine?.at != word.start - 10 * letter.size {
+    fail WrongEdit { name: "my key after their drags" }
+  }
 }
 
 fn at_end(text: Str) -> Field { Field(text, Span.caret(text.size)) }
@@ -82,4 +105,7 @@ fn main() {
   accented = "e" + "\u{301}".repeat(repeats)
   piled_up = at_end(accented + "\u{301}")
   check("one long character", [at_end(accented), piled_up], :typing, Span(0, accented.size))
+
+  check_collaborator("a")
+  check_collaborator("😀")
 }
