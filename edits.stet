@@ -93,6 +93,16 @@ internal fn without(text: Str, span: Span) -> Text {
   text[..span.start] + text[span.end..]
 }
 
+// Whether the edit's positions are in the text, and between its code points.
+pub spec fn Edit.fits(self, text: Str) -> Bool {
+  @removed.is_in(text)
+    and if @at <= @removed.start {
+      text.is_boundary(@at)
+    } else {
+      @at <= text.size and text.is_boundary(@at + @removed.end - @removed.start)
+    }
+}
+
 // Whether the edit fits the old text, and makes exactly the new one of it.
 pub spec fn Edit.turns(self, old_text: Str, new_text: Str) -> Bool {
   end = @at + @inserted.size

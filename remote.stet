@@ -19,6 +19,8 @@ pub data Utf16Received { field: Utf16Field, patch: Utf16Edit?, dropped_input: Bo
 
 // Whether their edit disturbs the piece of committed text that a composition stands in for.
 internal fn clashes(change: Edit, piece: Span) -> Bool {
+  proved require is_in_range(change.removed) and Size.of(change.at) is not none
+
   removed = change.removed
   landing = if change.at <= removed.start {
     change.at
@@ -31,12 +33,20 @@ internal fn clashes(change: Edit, piece: Span) -> Bool {
 }
 
 // One stretch of a text that they replaced. A drag is two of these.
-internal data Replacement { removed: Span, inserted: Str }
+internal data Replacement { removed: Span, inserted: Str } where is_in_range(removed)
+
+fn is_in_range(span: Span) -> Bool {
+  0 <= span.start <= span.end and Size.of(span.end) is not none
+}
 
 internal fn Replacement.made_in(self, text: Str) -> Text {
   proved require @removed.is_in(text)
 
   text[..@removed.start] + @inserted + text[@removed.end..]
+}
+
+internal spec fn Replacement.disturbs(self, piece: Span) -> Bool {
+  @removed.start < piece.end and piece.start < @removed.end and not @changes_nothing()
 }
 
 // If the piece is just a place, their text goes before it only if it replaces text there.
@@ -47,6 +57,8 @@ internal fn Replacement.is_before(self, piece: Span) -> Bool {
 // Returns the same stretch of the field's text, which has the underline in place of the piece. Only
 // a replacement that changes nothing can be inside the piece, and it goes before the underline.
 internal fn Replacement.place_beside(self, piece: Span, underline: Span) -> Span {
+  proved require is_in_range(piece) and is_in_range(underline)
+
   if @is_before(piece) { return @removed }
   if @removed.start < piece.end { return Span.caret(underline.start) }
   @removed.shifted(underline.end - piece.end)
@@ -59,11 +71,15 @@ internal fn Replacement.carried_beside(
   shift: Int,
   selection: Span,
 ) -> Span {
+  proved require is_in_range(selection) and (shift == 0 or shift == @growth())
+
   if composition.covers(selection) { selection.shifted(shift) } else { @carried(selection) }
 }
 
 // Returns where the selection is afterward.
 internal fn Replacement.carried(self, selection: Span) -> Span {
+  proved require is_in_range(selection)
+
   keeps_start = selection.start < @removed.start
   keeps_end = @removed.end < selection.end
   if selection.is_empty() and selection.start <= @removed.start { return selection }

@@ -53,6 +53,15 @@ internal fn Touched.beside(
   committed: Str,
   shown: Str,
 ) -> Touched {
+  spec shorter_before = min(committed.size, shown.size) - theirs.growth()
+  proved require @splice.head + @splice.tail <= shorter_before
+  proved require theirs.removed.start + theirs.inserted.size <= committed.size
+  proved require if is_before {
+    theirs.removed.end <= shorter_before
+  } else {
+    committed.size - theirs.removed.start <= shown.size
+  }
+
   Splice { head, tail } = @splice
   added = Span(theirs.removed.start, theirs.removed.start + theirs.inserted.size)
   follows = theirs.removed.end <= head

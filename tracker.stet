@@ -29,6 +29,7 @@ pub type Tracker {
   }
   claim @committed.composing is none
   claim @before_taps.is_in(@shown.text)
+  claim if @touched is some(keys) { keys.splice.fits(@committed.text, @shown.text) }
 
 // All of the field's text counts as committed. Start a new tracker whenever the editor sets the
 // field's text itself, unless a tracker told it to.
@@ -118,6 +119,23 @@ pub fn Tracker.cancel(edit self) -> Field {
 // update the field before it passes on another report. It fails, and changes nothing, if the edit's
 // positions don't fit that text.
 pub fn Tracker.receive(edit self, change: Edit) -> Received fails BadSpan {
+  spec before = old self
+  claim succeeds == change.fits(before.committed.text)
+  claim if succeeds {
+    change.turns(before.committed.text, @committed.text) and result.field == @shown
+  } else {
+    self == before
+  }
+
+  claim if succeeds and result.patch is some(patch) {
+    patch.turns(before.shown.text, @shown.text)
+      and patch.label == change.label
+      and patch.inserted == change.inserted
+  }
+
+  claim never panics
+  claim terminates
+
   _ = change.after_removal(@committed.text)
 
   has_clash = @under_composition() is some(piece) and clashes(change, piece)
@@ -150,6 +168,9 @@ pub fn Tracker.receive_utf16(edit self, change: Utf16Edit) -> Utf16Received fail
 
 // Makes a replacement that doesn't clash, and returns its place in the field's own text.
 fn Tracker.take_in(edit self, theirs: Replacement) -> Span {
+  proved require theirs.removed.is_in(@committed.text)
+  proved require @under_composition() is not some(piece) or not theirs.disturbs(piece)
+
   underline = @shown.composing else {
     self = Tracker(Field.settled(theirs.made_in(@committed.text), theirs.carried(@shown.selection)))
     return theirs.removed
