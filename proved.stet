@@ -405,3 +405,115 @@ spec fn field_before(at: Int, steps: [Step], first: Field) -> Field {
 
   if at == 0 { first } else { steps[at - 1].field }
 }
+
+pub type Event = report(Field) | receive(Edit)
+
+// An editor that applies their edits and mine has the field's text whenever nothing is being
+// composed, and reporting the field that it was told to show gives no edit.
+pub fn follow_with_collaborators(first: Field, events: [Event]) -> Bool {
+  claim succeeds and result
+
+  var tracker = Tracker(first), document = copy first.text, field = copy first
+  for event in events {
+    invariant document == tracker.committed.text and field == tracker.shown
+
+    match event {
+      :report(state) => {
+        field = state
+        if tracker.update(state) is some(change) { document = change.apply(document) }
+      }
+      :receive(change) => {
+        received = tracker.receive(change) catch _ { continue }
+        document = change.apply(document)
+        field = received.field
+        if tracker.update(field) is not none { return false }
+      }
+    }
+  }
+
+  field.composing is not none or document == field.text
+}
+
+// Returns the committed text that the underline stands in for.
+fn piece_of(tracker: Tracker) -> Span? {
+  underline = try tracker.shown.composing
+  Span(underline.start, underline.end + tracker.committed.text.size - tracker.shown.text.size)
+}
+
+// Whether the edit removes any of the piece, or text on both sides of it, or puts text inside it.
+spec fn is_clash(change: Edit, waiting: Tracker) -> Bool {
+  piece = piece_of(waiting) else return false
+  Span { start, end } = change.removed
+  moved = if end <= piece.start { end - start } else { 0 }
+  max(start, piece.start) < min(end, piece.end)
+    or (start < piece.start and piece.end < end)
+    or (change.inserted.size > 0 and piece.start - moved < change.at < piece.end - moved)
+}
+
+// On a clash it's as if the editor had canceled first, but there's no patch.
+pub fn receive_a_clash(waiting: Tracker, change: Edit) -> Bool {
+  proved require change.fits(waiting.committed.text) and is_clash(change, waiting)
+  claim succeeds and result
+
+  var clashed = copy waiting, canceled = copy waiting
+  received = clashed.receive(change)
+  _ = canceled.cancel()
+  received.field == canceled.receive(change).field
+    and clashed == canceled
+    and received.field.composing is none
+    and received.patch is none
+    and received.dropped_input == (waiting.shown.text != waiting.committed.text)
+}
+
+fn input_of(tracker: Tracker) -> Str? { tracker.shown.composing?.text_in(tracker.shown.text) }
+
+fn replaced_by_input(tracker: Tracker) -> Str? {
+  piece_of(tracker)?.text_in(tracker.committed.text)
+}
+
+// Without a clash the same input is still underlined, and still stands in for the same text. So
+// none of it was dropped or committed.
+pub fn receive_without_a_clash(waiting: Tracker, change: Edit) -> Bool {
+  proved require change.fits(waiting.committed.text) and not is_clash(change, waiting)
+  claim succeeds and result
+
+  var tracker = copy waiting
+  received = tracker.receive(change)
+  received.patch is not none
+    and (waiting.shown.composing is not none or received.patch == change)
+    and not received.dropped_input
+    and input_of(tracker) == input_of(waiting)
+    and replaced_by_input(tracker) == replaced_by_input(waiting)
+}
+
+// Returns how far the keys' stretch is from each end of the underline.
+fn margins_of(tracker: Tracker) -> (Int, Int)? {
+  underline = try tracker.shown.composing
+  keys = (try tracker.touched).splice.span_in(tracker.shown.text)
+  (keys.start - underline.start, underline.end - keys.end)
+}
+
+// Takes any number of their edits while keys wait under the underline, and then commits. Unless one
+// clashes, my edit keeps to the same stretch of the underlined word, wherever that word now is.
+pub fn receive_and_commit(waiting: Tracker, changes: [Edit], selection: Span) -> Bool {
+  proved require margins_of(waiting) is some((left, right)) and left >= 0 and right >= 0
+  claim result
+
+  var tracker = copy waiting
+  for change in changes {
+    invariant margins_of(tracker) == margins_of(waiting)
+
+    received = tracker.receive(change) catch _ { continue }
+    if received.patch is none { return true }
+  }
+
+  (left, right) = margins_of(waiting) else return false
+  word = piece_of(tracker) else return false
+  document = copy tracker.committed.text
+  keys = Splice { head: word.start + left, tail: document.size - word.end + right }
+  characters = keys.with_whole_characters(document, tracker.shown.text)
+
+  ending = Field(tracker.shown.text, selection) catch _ { return true }
+  change = tracker.update(ending) else return ending.text == document
+  change.at == change.removed.start and characters.span_in(document).covers(change.removed)
+}
