@@ -74,6 +74,8 @@ pub fn Edit.to_utf16(self, text: Str) -> Utf16Edit fails BadSpan {
 
 // Takes the text from before the edit. It fails if the edit's positions don't fit that text.
 internal fn Utf16Edit.to_utf8(self, text: Str) -> Edit fails BadSpan {
+  claim if succeeds { result.fits(text) and result.to_utf16(text) == self }
+
   removed = in_bytes(@removed, text)
   if removed.end < removed.start { fail BadSpan { span: @removed } }
   at = in_bytes(Span.caret(@at), without(text, removed)).start

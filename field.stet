@@ -93,6 +93,15 @@ pub fn Field.from_utf16(take text: Text, selection: Span, composing: Span? = non
 pub data Utf16Field { text: Text, selection: Span, composing: Span? }
 
 pub fn Field.to_utf16(self) -> Utf16Field {
+  claim result.text == @text and counts_units_of(result.selection, @selection, @text)
+  claim (result.composing is none) == (@composing is none)
+  claim if result.composing is some(units) and @composing is some(bytes) {
+    counts_units_of(units, bytes, @text)
+  }
+
+  claim never panics
+  claim terminates
+
   composing = if @composing is some(span) { in_units(span, @text) } else { none }
   Utf16Field { text: @text, selection: in_units(@selection, @text), composing }
 }
@@ -167,6 +176,10 @@ internal spec fn units_before(at: Int, text: Str) -> Int {
 // Whether the text's first `bytes` bytes are whole code points, which take `units` units in UTF-16.
 internal spec fn is_same_place(bytes: Int, units: Int, text: Str) -> Bool {
   text.is_boundary(bytes) and units_before(bytes, text) == units
+}
+
+internal spec fn counts_units_of(units: Span, bytes: Span, text: Str) -> Bool {
+  is_same_place(bytes.start, units.start, text) and is_same_place(bytes.end, units.end, text)
 }
 
 spec fn is_same_span(bytes: Span, units: Span, text: Str) -> Bool {

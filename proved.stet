@@ -517,3 +517,35 @@ pub fn receive_and_commit(waiting: Tracker, changes: [Edit], selection: Span) ->
   change = tracker.update(ending) else return ending.text == document
   change.at == change.removed.start and characters.span_in(document).covers(change.removed)
 }
+
+// Any edit that fits does the same in UTF-16 units as in bytes, and gets the same answer.
+pub fn receive_in_utf16(waiting: Tracker, change: Edit) -> Bool {
+  proved require change.fits(waiting.committed.text)
+  claim succeeds and result
+
+  var in_bytes = copy waiting, in_units = copy waiting
+  expected = in_bytes.receive(change)
+  received = in_units.receive_utf16(change.to_utf16(waiting.committed.text))
+  in_units == in_bytes
+    and received.field == expected.field.to_utf16()
+    and received.patch == expected.patch?.to_utf16(waiting.shown.text)
+    and received.dropped_input == expected.dropped_input
+}
+
+// While nothing is composed, a byte that they leave alone is selected just if it was before.
+pub fn keep_selected_text(field: Field, change: Edit, at: Size) -> Bool {
+  proved require field.composing is none and change.fits(field.text)
+  proved require at < change.removed.start or change.removed.end <= at < field.text.size
+  claim succeeds and result
+
+  var tracker = Tracker(field)
+  selection = tracker.receive(change).field.selection
+  left = if at < change.removed.start {
+    at
+  } else {
+    at - (change.removed.end - change.removed.start)
+  }
+
+  now = if left < change.at { left } else { left + change.inserted.size }
+  (selection.start <= now < selection.end) == (field.selection.start <= at < field.selection.end)
+}

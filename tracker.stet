@@ -157,6 +157,10 @@ pub fn Tracker.receive(edit self, change: Edit) -> Received fails BadSpan {
 
 // The same, with positions that count UTF-16 code units, both in the edit and in the answer.
 pub fn Tracker.receive_utf16(edit self, change: Utf16Edit) -> Utf16Received fails BadSpan {
+  claim if fails { self == old self }
+  claim never panics
+  claim terminates
+
   old_text = copy @shown.text
   received = @receive(change.to_utf8(@committed.text))
   Utf16Received {
