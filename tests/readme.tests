@@ -1,3 +1,5 @@
+import typist { Field, Span, Tracker, Utf16Edit }
+
 import ./notation { inferred, tracked }
 
 test "the table of labels in README.md is right" {
@@ -25,4 +27,14 @@ test "the limits on canceling in README.md are right" {
 test "the limits on keeping committed text in README.md are right" {
   expect tracked(["cats <|un>", "cat <s|un>"]) == ["correction: (cats→cat) un"]
   expect tracked(["o|n omw", "<ot|n> on my way"]) == ["other: o(n omw→ on my way)"]
+}
+
+test "the example of a collaborator's edit in README.md is right" {
+  var tracker = Tracker(Field.from_utf16("I like .", Span.caret(7)))
+  _ = tracker.update(Field.from_utf16("I like ねこ.", Span.caret(9), composing: Span(7, 9)))
+  theirs = Utf16Edit { label: :replacement, removed: Span(7, 8), at: 7, inserted: "!" }
+  received = tracker.receive_utf16(theirs)
+  expect received.patch?.removed == Span(9, 10) and received.field.selection == Span.caret(9)
+  expect tracker.update(Field.from_utf16("I like 猫!", Span.caret(8)))?.inserted == "猫"
+  expect tracker.committed.text == "I like 猫!"
 }
