@@ -44,4 +44,4 @@
 - Their edit may fall between the code points of one character, and then so does its patch. It's refused if its span is backward.
 - An edit of theirs that removes nothing and inserts nothing never clashes. One that puts back the same text does.
 - If the selection that a cancel would restore reaches outside the piece that my composition stands in for, it stays with its text and not with the underline.
-- Their text counts as any other once it's in. If it joins my word or my character, then a correction of that word or a key in that character covers it too.
+- Their text counts as any other once it's in. If it joins my word or my character, then a correction of that word or a key in that character covers it too. So does a conversion that replaces a selection, if their text went into a part of it that the underline had left.

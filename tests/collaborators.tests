@@ -83,6 +83,22 @@ test "my stretch doesn't take in their text, where the underline has left part o
   expect reported(edit tracker, "x|Zb") == "composition: (a→x)Zb"
 }
 
+test "a correction or a conversion is placed in the text as it now is" {
+  var corrected = waiting(["<teh|>"])
+  _ = corrected.receive(inserting(0, "o"))
+  expect reported(edit corrected, "other|") == "correction: (oteh→other)"
+
+  var converted = waiting(["[は今日]", "<k|>", "<は京|>", "は<京|>"])
+  _ = converted.receive(inserting(3, "Z"))
+  expect reported(edit converted, "はZ京|") == "composition: (はZ今日→はZ京)"
+}
+
+test "a key keeps a character whole, though their text has joined it" {
+  var tracker = waiting(["caf|", "caf<e|>"])
+  _ = tracker.receive(inserting(3, "\u{301}"))
+  expect reported(edit tracker, "cafe|\u{301}") == "composition: ca(f\u{301}→fe\u{301})"
+}
+
 test "their text isn't taken for mine, though it's the same" {
   var tracker = waiting(["ab|", "ab<k|>"])
   expect_patch(edit tracker, inserting(2, "k"), "ab<k|>k", inserting(3, "k"))
