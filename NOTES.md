@@ -1,19 +1,20 @@
 # Notes
 
 ## Open questions about the spec
-- **Where does a key go, if a collaborator's edit comes between it and the underline?** In a run of one letter, a tap can move the underline off a key that goes on waiting: `<ooo|>`, `<oooo|>`, `<oo|>oo`. If they insert `x` at 2, it goes after the underline, and the field is `<oo|>oxo`. No edit at the key's place gives that text, so rule 10 can't hold in full. We report the key as near as it can be, just before the `x`. The alternative is to count that as a clash, and drop the key.
+None.
 
 ## Rules that must always hold
 1. Applying the edit to the old text gives exactly the new text, and there's no edit if the text is the same.
-2. An inferred edit never splits a character, in the old text or in the new.
+2. An inferred edit never splits a character, in the old text or in the new. That includes the one that's worked out from a collaborator's whole text.
 3. When several edits would do, one that agrees with both selections wins. So what I type, paste or delete at my selection is reported there, even in a run of the same letter.
 4. What I'm still composing isn't reported, and it becomes one edit when I commit it.
 5. A composition that I cancel leaves no edit behind, apart from the limits that README.md gives.
 6. An editor that applies every edit, mine and my collaborators', has the same text as the field whenever nothing is being composed. Theirs never come back as mine.
 7. What I type or delete in an underlined word is reported where I did it, wherever I tap before it's committed.
-8. My editor never loses committed text that's still in the field, unless I had selected it, apart from the limits that README.md gives.
+8. My editor never loses committed text that's still in the field, unless I had selected it, apart from the one limit that README.md gives, about `cats <|un>`.
 9. Keys in an underlined word change nothing outside the stretch that they worked in, wherever I tap.
-10. A collaborator's edit that doesn't clash never drops my input or commits it early, and my keys are still reported where I made them.
+10. A collaborator's edit that doesn't clash never drops my input or commits it early, and my keys are still reported where I made them, apart from the limit that README.md gives.
+11. After I give a tracker their whole text, the committed text is exactly that text. No text is refused.
 
 ## Other rules that a user would notice
 - A character is what a person sees (a grapheme cluster). So typing an accent onto `e` replaces the `e` with `é`, and is still labeled typing. Such a key changes no other character, and replaces all of a selection.
@@ -45,3 +46,4 @@
 - An edit of theirs that removes nothing and inserts nothing never clashes. One that puts back the same text does.
 - If the selection that a cancel would restore reaches outside the piece that my composition stands in for, it stays with its text and not with the underline.
 - Their text counts as any other once it's in. If it joins my word or my character, then a correction of that word or a key in that character covers it too. So does a conversion that replaces a selection, if their text went into a part of it that the underline had left.
+- Their whole text counts as the smallest single edit that gives it, in whole characters. If several are equally small, it's the last of them, or the first if the last would clash and the first wouldn't.
