@@ -2,6 +2,7 @@
 
 import ./edits { Edit, Utf16Edit }
 import ./field { Field, Span, Utf16Field }
+import ./splices { Splice, smallest }
 
 // What an editor has to do about a collaborator's edit.
 pub data Received {
@@ -16,6 +17,31 @@ pub data Received {
 
 // The same, with positions that count UTF-16 code units.
 pub data Utf16Received { field: Utf16Field, patch: Utf16Edit?, dropped_input: Bool }
+
+// What an editor has to do about a collaborator's whole text.
+pub data ReceivedText {
+  // The edit that was worked out. Its positions count in the committed text from before.
+  change: Edit,
+  received: Received,
+}
+
+// Returns the smallest edit that gives their text, or none if that's the same.
+internal fn edit_between(committed: Str, theirs: Str) -> Edit? {
+  if committed == theirs { return none }
+  edit_by(smallest(committed, theirs).latest, committed, theirs)
+}
+
+fn edit_by(splice: Splice, committed: Str, theirs: Str) -> Edit {
+  proved require splice.fits(committed, theirs)
+
+  whole = splice.with_whole_characters(committed, theirs)
+  Edit {
+    label: :other,
+    removed: whole.span_in(committed),
+    at: whole.head,
+    inserted: whole.span_in(theirs).text_in(theirs),
+  }
+}
 
 // Whether their edit disturbs the piece of committed text that a composition stands in for.
 internal fn clashes(change: Edit, piece: Span) -> Bool {

@@ -7,7 +7,7 @@ import ./field { BadSpan, Field, Span }
 import ./inference { infer }
 import ./keystrokes
 import ./partial { without_composition, without_new_text }
-import ./remote { Received, Replacement, Utf16Received, clashes }
+import ./remote { Received, ReceivedText, Replacement, Utf16Received, clashes, edit_between }
 import ./splices { around }
 import ./touched { Touched, infer_within }
 
@@ -168,6 +168,14 @@ pub fn Tracker.receive_utf16(edit self, change: Utf16Edit) -> Utf16Received fail
     patch: if received.patch is some(patch) { patch.to_utf16(old_text) } else { none },
     dropped_input: received.dropped_input,
   }
+}
+
+// Takes a collaborator's new version of the committed text, as the smallest edit that gives it. It
+// returns none, and changes nothing, if the text is the same.
+pub fn Tracker.receive_text(edit self, text: Str) -> ReceivedText? {
+  change = try edit_between(@committed.text, text)
+  received = @receive(change) catch _ { panic("an edit fits the text that it was worked out from") }
+  ReceivedText { change, received }
 }
 
 // Makes a replacement that doesn't clash, and returns its place in the field's own text.

@@ -19,6 +19,7 @@ pub type Edit = edits.Edit
 pub type Utf16Edit = edits.Utf16Edit
 pub type Received = remote.Received
 pub type Utf16Received = remote.Utf16Received
+pub type ReceivedText = remote.ReceivedText
 pub type Tracker = tracker.Tracker
 
 // Returns the likeliest edit between two states of a field, or none if the text is the same.

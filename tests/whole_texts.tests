@@ -1,0 +1,131 @@
+// A collaborator's whole text.
+
+import typist { Edit, Field, Received, ReceivedText, Span, Tracker }
+
+import ./notation { field, inserting, replacing, reported, waiting }
+import ./samples { Pieces, breaks, joined, texts_of }
+
+// Expects their text to count as this edit, which leaves this field by this patch.
+fn expect_patch(edit tracker: Tracker, text: Str, change: Edit, marked: Str, patch: Edit) {
+  received = Received { field: field(marked), patch, dropped_input: false }
+  expect tracker.receive_text(text) == ReceivedText { change, received }
+  expect tracker.committed.text == text
+}
+
+test "my caret stays with its text, and their text doesn't come back as mine" {
+  var tracker = waiting(["one t|wo"])
+  change = inserting(0, "big ")
+  expect_patch(edit tracker, "big one two", change, "big one t|wo", change)
+  expect reported(edit tracker, "big one t|wo") == "nothing"
+}
+
+test "the edit isn't widened to whole words" {
+  var tracker = waiting(["I recieve it|"])
+  change = replacing(5, 7, "ei")
+  expect_patch(edit tracker, "I receive it", change, "I receive it|", change)
+}
+
+test "the edit is never a drag" {
+  var tracker = waiting(["[one] two"])
+  change = replacing(0, 7, "two one")
+  expect_patch(edit tracker, "two one", change, "two one|", change)
+}
+
+test "the edit splits no character" {
+  var tracker = waiting(["cafe|"])
+  change = replacing(3, 4, "e\u{301}")
+  expect_patch(edit tracker, "cafe\u{301}", change, "cafe\u{301}|", change)
+}
+
+test "changes in several places are one edit that spans them all" {
+  var tracker = waiting(["a b c d|"])
+  change = replacing(0, 5, "A b C")
+  expect_patch(edit tracker, "A b C d", change, "A b C d|", change)
+}
+
+test "their text may be empty" {
+  var tracker = waiting(["é [x]"])
+  expect_patch(edit tracker, "", replacing(0, 4, ""), "|", replacing(0, 4, ""))
+}
+
+test "I go on composing through their text" {
+  var tracker = waiting(["I like |.", "I like <ねこ|>."])
+  expect_patch(
+    edit tracker,
+    "I like !",
+    replacing(7, 8, "!"),
+    "I like <ねこ|>!",
+    replacing(13, 14, "!"),
+  )
+  expect reported(edit tracker, "I like 猫|!") == "composition: I like (→猫)!"
+}
+
+test "the committed text is nothing to do, and my key is still reported where I made it" {
+  var tracker = waiting(["a bo|ok", "a <bo|ok>", "a <boo|ok>"])
+  untouched = copy tracker
+  expect tracker.receive_text("a book") is none and tracker == untouched
+
+  change = replacing(0, 1, "my")
+  expect_patch(edit tracker, "my book", change, "my <boo|ok>", change)
+  expect reported(edit tracker, "my boo|ok") == "composition: my bo(→o)ok"
+}
+
+test "on a clash their text wins, even if it's just what I had typed" {
+  (text, change, marked) =
+    each(("a halo", replacing(3, 4, "a"), "a hal|o"), ("a hello", inserting(5, "l"), "a hel|lo"))
+  var tracker = waiting(["a hel|o", "a <hel|o>", "a <hell|o>"])
+  received = Received { field: field(marked), patch: none, dropped_input: true }
+  expect tracker.receive_text(text) == ReceivedText { change, received }
+}
+
+// Finds the smallest edits in whole characters by trying them all. They're in order of place.
+fn smallest_edits(old_text: Str, new_text: Str) -> List<Edit> {
+  var edits = List<Edit>()
+  old_breaks = breaks(old_text)
+  new_breaks = breaks(new_text)
+  for start in old_breaks {
+    for end in old_breaks {
+      new_end = new_text.size - (old_text.size - end)
+      if start > min(end, new_end) or not new_breaks.has(start) or not new_breaks.has(new_end) {
+        continue
+      }
+
+      change = replacing(start, end, new_text[start..new_end])
+      if old_text[..start] + change.inserted + old_text[end..] == new_text { edits.push(change) }
+    }
+  }
+
+  least = edits.map(change => change.inserted.size).min()
+  edits.filter(change => change.inserted.size == least)
+}
+
+fn expect_smallest(start: Tracker, text: Str) {
+  var tracker = copy start, by_edit = copy start
+  ReceivedText { change, received } = tracker.receive_text(text) else {
+    expect text == start.committed.text and tracker == start
+    return
+  }
+
+  expect text != start.committed.text and tracker.committed.text == text
+  expect smallest_edits(start.committed.text, text).has(change)
+  expect by_edit.receive(change) == received and by_edit == tracker
+}
+
+test "the edit is one of the smallest" (head: Pieces, taken: Pieces, put: Pieces, tail: Pieces) {
+  tracker = Tracker(Field(joined(head + taken + tail), Span.caret(0)))
+  expect_smallest(tracker, joined(head + put + tail))
+}
+
+test "the edit is one of the smallest, in every short text whose pieces join into characters" {
+  texts = each(
+    texts_of(["a", "\u{301}"], 5),
+    texts_of(["🇩", "🇪"], 5),
+    texts_of(["👩", "\u{200d}"], 5),
+    texts_of(["\r", "\n"], 5),
+  )
+  for old_text in texts {
+    for new_text in texts {
+      expect_smallest(Tracker(Field(old_text, Span.caret(0))), new_text)
+    }
+  }
+}
