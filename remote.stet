@@ -2,7 +2,7 @@
 
 import ./edits { Edit, Utf16Edit }
 import ./field { Field, Span, Utf16Field }
-import ./splices { Splice, smallest }
+import ./splices { Smallest, Splice, smallest }
 
 // What an editor has to do about a collaborator's edit.
 pub data Received {
@@ -25,10 +25,16 @@ pub data ReceivedText {
   received: Received,
 }
 
-// Returns the smallest edit that gives their text, or none if that's the same.
-internal fn edit_between(committed: Str, theirs: Str) -> Edit? {
+// Returns the smallest edit that gives their text, or none if that's the same. In repeated text
+// there are several, and if any of them is clear of my composition's piece, the first or last is.
+internal fn edit_between(committed: Str, theirs: Str, piece: Span?) -> Edit? {
   if committed == theirs { return none }
-  edit_by(smallest(committed, theirs).latest, committed, theirs)
+
+  Smallest { earliest, latest } = smallest(committed, theirs)
+  last = edit_by(latest, committed, theirs)
+  if piece is not some(span) or not clashes(last, span) { return last }
+  first = edit_by(earliest, committed, theirs)
+  if clashes(first, span) { last } else { first }
 }
 
 fn edit_by(splice: Splice, committed: Str, theirs: Str) -> Edit {

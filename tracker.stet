@@ -173,7 +173,7 @@ pub fn Tracker.receive_utf16(edit self, change: Utf16Edit) -> Utf16Received fail
 // Takes a collaborator's new version of the committed text, as the smallest edit that gives it. It
 // returns none, and changes nothing, if the text is the same.
 pub fn Tracker.receive_text(edit self, text: Str) -> ReceivedText? {
-  change = try edit_between(@committed.text, text)
+  change = try edit_between(@committed.text, text, @under_composition())
   received = @receive(change) catch _ { panic("an edit fits the text that it was worked out from") }
   ReceivedText { change, received }
 }

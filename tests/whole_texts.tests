@@ -3,7 +3,7 @@
 import typist { Edit, Field, Received, ReceivedText, Span, Tracker }
 
 import ./notation { field, inserting, replacing, reported, waiting }
-import ./samples { Pieces, breaks, joined, texts_of }
+import ./samples { Pieces, breaks, joined, selections, texts_of }
 
 // Expects their text to count as this edit, which leaves this field by this patch.
 fn expect_patch(edit tracker: Tracker, text: Str, change: Edit, marked: Str, patch: Edit) {
@@ -78,6 +78,16 @@ test "on a clash their text wins, even if it's just what I had typed" {
   expect tracker.receive_text(text) == ReceivedText { change, received }
 }
 
+test "of edits that are equally small, the last is taken unless only the first spares my input" {
+  var settled = waiting(["a hel|o"])
+  expect settled.receive_text("a hi helo")?.change == inserting(3, "i h")
+
+  var tracker = waiting(["a hel|o", "a <hel|o>", "a <hell|o>"])
+  change = inserting(1, " hi")
+  expect_patch(edit tracker, "a hi helo", change, "a hi <hell|o>", change)
+  expect reported(edit tracker, "a hi hell|o") == "composition: a hi hel(→l)o"
+}
+
 // Finds the smallest edits in whole characters by trying them all. They're in order of place.
 fn smallest_edits(old_text: Str, new_text: Str) -> List<Edit> {
   var edits = List<Edit>()
@@ -107,8 +117,16 @@ fn expect_smallest(start: Tracker, text: Str) {
   }
 
   expect text != start.committed.text and tracker.committed.text == text
-  expect smallest_edits(start.committed.text, text).has(change)
   expect by_edit.receive(change) == received and by_edit == tracker
+
+  rivals = smallest_edits(start.committed.text, text)
+  expect rivals.has(change)
+  expect received.patch is not none or rivals.all(rival => is_clash(start, rival))
+}
+
+fn is_clash(start: Tracker, change: Edit) -> Bool {
+  var tracker = copy start
+  tracker.receive(change).patch is none
 }
 
 test "the edit is one of the smallest" (head: Pieces, taken: Pieces, put: Pieces, tail: Pieces) {
@@ -126,6 +144,19 @@ test "the edit is one of the smallest, in every short text whose pieces join int
   for old_text in texts {
     for new_text in texts {
       expect_smallest(Tracker(Field(old_text, Span.caret(0))), new_text)
+    }
+  }
+}
+
+test "my input is dropped only if every smallest edit clashes, in any composition" {
+  texts = texts_of(["a", each("b", "\u{301}")], 4)
+  for old_text in texts {
+    for piece in selections(old_text) {
+      var tracker = Tracker(Field(old_text, piece))
+      input = Span(piece.start, piece.start + 1)
+      typed = "{old_text[..piece.start]}k{old_text[piece.end..]}"
+      expect tracker.update(Field(typed, Span.caret(input.end), input)) is none
+      for new_text in texts { expect_smallest(tracker, new_text) }
     }
   }
 }
