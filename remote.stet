@@ -1,7 +1,7 @@
 // A collaborator's edit, and where it leaves my selection and my composition.
 
 import ./edits { Edit, Utf16Edit }
-import ./field { Field, Span, Utf16Field }
+import ./field { BadSpan, Field, Span, Utf16Field }
 import ./splices { Smallest, Splice, smallest }
 
 // What an editor has to do about a collaborator's edit.
@@ -18,12 +18,24 @@ pub data Received {
 // The same, with positions that count UTF-16 code units.
 pub data Utf16Received { field: Utf16Field, patch: Utf16Edit?, dropped_input: Bool }
 
+// Takes the field's text from before the patch.
+internal fn Received.to_utf16(self, text: Str) -> Utf16Received fails BadSpan {
+  Utf16Received {
+    field: @field.to_utf16(),
+    patch: if @patch is some(patch) { patch.to_utf16(text) } else { none },
+    dropped_input: @dropped_input,
+  }
+}
+
 // What an editor has to do about a collaborator's whole text.
 pub data ReceivedText {
   // The edit that was worked out. Its positions count in the committed text from before.
   change: Edit,
   received: Received,
 }
+
+// The same, with positions that count UTF-16 code units.
+pub data Utf16ReceivedText { change: Utf16Edit, received: Utf16Received }
 
 // Returns the smallest edit that gives their text, or none if that's the same. In repeated text
 // there are several, and if any of them is clear of my composition's piece, the first or last is.

@@ -7,7 +7,9 @@ import ./field { BadSpan, Field, Span }
 import ./inference { infer }
 import ./keystrokes
 import ./partial { without_composition, without_new_text }
-import ./remote { Received, ReceivedText, Replacement, Utf16Received, clashes, edit_between }
+import ./remote {
+  Received, ReceivedText, Replacement, Utf16Received, Utf16ReceivedText, clashes, edit_between,
+}
 import ./splices { around }
 import ./touched { Touched, infer_within }
 
@@ -162,12 +164,7 @@ pub fn Tracker.receive_utf16(edit self, change: Utf16Edit) -> Utf16Received fail
   claim terminates
 
   old_text = copy @shown.text
-  received = @receive(change.to_utf8(@committed.text))
-  Utf16Received {
-    field: received.field.to_utf16(),
-    patch: if received.patch is some(patch) { patch.to_utf16(old_text) } else { none },
-    dropped_input: received.dropped_input,
-  }
+  @receive(change.to_utf8(@committed.text)).to_utf16(old_text)
 }
 
 // Takes a collaborator's new version of the committed text, as the smallest edit that gives it. It
@@ -176,6 +173,17 @@ pub fn Tracker.receive_text(edit self, text: Str) -> ReceivedText? {
   change = try edit_between(@committed.text, text, @under_composition())
   received = @receive(change) catch _ { panic("an edit fits the text that it was worked out from") }
   ReceivedText { change, received }
+}
+
+// The same, with positions that count UTF-16 code units.
+pub fn Tracker.receive_text_utf16(edit self, text: Str) -> Utf16ReceivedText? {
+  document = copy @committed.text
+  old_text = copy @shown.text
+  ReceivedText { change, received } = try @receive_text(text)
+  Utf16ReceivedText {
+    change: change.to_utf16(document) catch _ { panic("an edit fits the text from before it") },
+    received: received.to_utf16(old_text) catch _ { panic("a patch fits the text from before it") },
+  }
 }
 
 // Makes a replacement that doesn't clash, and returns its place in the field's own text.

@@ -20,6 +20,7 @@ pub type Utf16Edit = edits.Utf16Edit
 pub type Received = remote.Received
 pub type Utf16Received = remote.Utf16Received
 pub type ReceivedText = remote.ReceivedText
+pub type Utf16ReceivedText = remote.Utf16ReceivedText
 pub type Tracker = tracker.Tracker
 
 // Returns the likeliest edit between two states of a field, or none if the text is the same.

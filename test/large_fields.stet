@@ -44,6 +44,22 @@ fn check_collaborator(letter: Str) {
   }
 }
 
+// They send their whole text, while my input waits at the end of the field.
+fn check_whole_text(name: Str, committed: Str, theirs: Str, removed: Span, is_clash: Bool = false) {
+  var tracker = Tracker(at_end(committed))
+  typed = at_end("{committed}k")
+  underline = Span(if is_clash { 0 } else { committed.size }, typed.text.size)
+  _ = tracker.update(Field(typed.text, typed.selection, underline))
+
+  started = Clock.monotonic()
+  answer = tracker.receive_text_utf16(theirs) else fail WrongEdit { name }
+  Console.print("{name}: {theirs.size.with_commas()} bytes in {Clock.monotonic() - started}")
+  is_right = answer.change.removed == removed
+    and answer.received.dropped_input == is_clash
+    and tracker.committed.text == theirs
+  if not is_right { fail WrongEdit { name } }
+}
+
 fn at_end(text: Str) -> Field { Field(text, Span.caret(text.size)) }
 
 fn main() {
@@ -108,4 +124,11 @@ fn main() {
 
   check_collaborator("a")
   check_collaborator("😀")
+
+  all = Span(0, 2 * repeats)
+  check_whole_text("their longer run", start.text, typed.text, Span.caret(all.end))
+  check_whole_text("their shorter run", start.text, letters, Span(repeats, all.end), is_clash: true)
+  check_whole_text("their change at each end", start.text, "x{start.text}x", all)
+  check_whole_text("their half a flag", flags, shifted.text, Span(0, flags.utf16_size()))
+  check_whole_text("their long character", accented, piled_up.text, Span(0, repeats + 1))
 }

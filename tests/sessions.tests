@@ -161,7 +161,7 @@ fn Remote.edit_of(self, text: Str) -> Edit {
   Edit { label: :other, removed, at, inserted: joined(@inserted) }
 }
 
-type Event = report(State) | receive(Remote)
+type Event = report(State) | receive(Remote) | receive_text(Pieces)
 
 type Events = List<Event> where it.size <= 16
 
@@ -180,6 +180,14 @@ test "an editor that applies their edits and mine stays in step" (first: State, 
         if received.patch is some(patch) { expect patch.apply(field.text) == received.field.text }
         field = received.field
         expect tracker.update(field) is none
+      }
+      :receive_text(pieces) => {
+        if tracker.receive_text(joined(pieces)) is some(answer) {
+          document = answer.change.apply(document)
+          field = answer.received.field
+        }
+
+        expect document == joined(pieces) and tracker.update(field) is none
       }
     }
 
@@ -200,6 +208,22 @@ test "an edit does the same in UTF-16 as in bytes" (first: State, last: State, r
   field = received.field
   expect Field.from_utf16(field.text, field.selection, field.composing) == expected.field
   expect received.patch == expected.patch?.to_utf16(last.field().text)
+}
+
+test "a whole text does the same in UTF-16 as in bytes" (
+  first: State,
+  last: State,
+  remote: Remote,
+) {
+  var in_bytes = Tracker(first.field())
+  _ = in_bytes.update(last.field())
+  var in_units = copy in_bytes, by_edit = copy in_bytes
+  document = copy in_bytes.committed.text
+  text = remote.edit_of(document).apply(document)
+  answer = in_units.receive_text_utf16(text)
+  expect answer?.change == in_bytes.receive_text(text)?.change.to_utf16(document)
+  expect in_units == in_bytes
+  if answer is some(found) { expect found.received == by_edit.receive_utf16(found.change) }
 }
 
 test "a tracker gives what `infer` does while nothing is composed" (

@@ -1,6 +1,6 @@
 // A collaborator's whole text.
 
-import typist { Edit, Field, Received, ReceivedText, Span, Tracker }
+import typist { Edit, Field, Received, ReceivedText, Span, Tracker, Utf16Edit, Utf16Field }
 
 import ./notation { field, inserting, replacing, reported, waiting }
 import ./samples { Pieces, breaks, joined, selections, texts_of }
@@ -86,6 +86,28 @@ test "of edits that are equally small, the last is taken unless only the first s
   change = inserting(1, " hi")
   expect_patch(edit tracker, "a hi helo", change, "a hi <hell|o>", change)
   expect reported(edit tracker, "a hi hell|o") == "composition: a hi hel(→l)o"
+}
+
+fn in_units(start: Int, end: Int, inserted: Str) -> Utf16Edit {
+  Utf16Edit { label: :other, removed: Span(start, end), at: start, inserted }
+}
+
+test "in UTF-16, the edit counts in the committed text and the patch in the field's" {
+  var tracker = waiting(["I like |.", "I like <ねこ|>."])
+  untouched = copy tracker
+  expect tracker.receive_text_utf16("I like .") is none and tracker == untouched
+
+  answer = tracker.receive_text_utf16("I like !") else panic("the text is new")
+  expect answer.change == in_units(7, 8, "!") and answer.received.patch == in_units(9, 10, "!")
+  expect answer.received.field
+    == Utf16Field { text: "I like ねこ!", selection: Span.caret(9), composing: Span(7, 9) }
+}
+
+test "in UTF-16, the edit counts in the text from before, and splits no surrogate pair" {
+  var tracker = waiting(["é [x]"])
+  expect tracker.receive_text_utf16("")?.change == in_units(0, 3, "")
+  expect tracker.receive_text_utf16("é😀")?.change == in_units(0, 0, "é😀")
+  expect tracker.receive_text_utf16("é😁")?.change == in_units(1, 3, "😁")
 }
 
 // Finds the smallest edits in whole characters by trying them all. They're in order of place.
