@@ -38,6 +38,8 @@ None.
 - A correction beside a composition that goes on is an edit of its own, with its own label, and the input goes on waiting.
 - If one report has a key in the underlined word and a correction on one side, it counts as two, with the correction first.
 - A report isn't taken apart if both sides changed, if the underline is new or was empty, if text was only added just before it, or if letters may have crossed its edge. All of it is then committed, unless the underlined input is plainly new.
+- An underlined word is compared with the old word in its place, and not with one that a correction spells elsewhere. If it may hold letters of that word, or of one that a key joined to it, all of the report is committed.
+- New input after a word that's like it goes on waiting, as in `teh it|`, `the it <i|>`. But if a shortcut may have ended in that word, as in `wanna to|`, `want to <t|>`, it's committed.
 - If a word is split, and the half that stays underlined may hold old text, all of it is committed. Input that's reported early is better than text that's lost.
 - If one report commits a composition and starts the next with new input, the next edit is placed at that input, wherever the selection last was.
 - A tracker that starts during a composition takes all of the field's text as committed.

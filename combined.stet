@@ -1,8 +1,13 @@
 // Takes apart a report that has both a key in the underlined word and a correction beside it.
 
+import unicode
+
+import ./corrections { is_word_part }
 import ./field { Field, Span }
 import ./keystrokes
-import ./letters { first_char, have_char_in_common, leading_letters, reversed }
+import ./letters {
+  first_char, has_lost_letter, have_char_in_common, leading_letters, lost_letters, reversed,
+}
 import ./splices { Splice, around, difference, is_one_character }
 
 // Returns what would have been reported between the correction and the key, or none if the report
@@ -59,7 +64,9 @@ fn is_key_and_correction(was: Parts, now: Parts) -> Bool {
 
   // An underline that lets go of some letters looks like a deletion, and one that takes some in
   // looks like typing.
-  not may_have_crossed(old_edge, new_edge) and not may_have_crossed(new_edge, old_edge)
+  not may_have_crossed(old_edge, new_edge)
+    and not may_have_crossed(new_edge, old_edge)
+    and not has_joined(old_edge, new_edge)
 }
 
 // The end of the underline that faces the correction, with each text read in that direction.
@@ -115,6 +122,18 @@ fn may_have_crossed(edge: Edge, other: Edge) -> Bool {
   has_moved
     and (is_first_in(other.outside, to_edge, neighbor)
       or is_first_in(other.outside, to_edge.last_bytes(edge.keyed.size), neighbor))
+}
+
+// Whether what seems typed is the whole of the next word, which a key has joined to this one. A
+// shortcut further off may have made up for the space that went, and even for the word.
+fn has_joined(was: Edge, now: Edge) -> Bool {
+  (neighbor, beyond) = unicode.split_prefix_where(was.outside.trim_start(), is_word_part)
+  is_neighbor = not neighbor.is_empty() and now.keyed == neighbor and now.inside.is_empty()
+  if not is_neighbor or now.outside.ends_with(beyond) { return false }
+
+  neighbor != leading_letters(now.outside.trim_start())
+    or has_lost_letter(neighbor, was.outside, now.outside)
+    or (not is_one_character(neighbor) and not lost_letters(was.outside, now.outside).is_empty())
 }
 
 fn first_word(text: Str) -> Str { text.trim_start().cut(' ').0 }

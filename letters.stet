@@ -23,10 +23,12 @@ fn folded(text: Str) -> List<Char> { text.char_list().map(char => unicode.fold_c
 
 // Whether the input is much like a word that the new text is short of.
 internal fn is_like_lost_word(input: Str, old_text: Str, new_text: Str) -> Bool {
-  lost(words(old_text), words(new_text)).any(word => {
-    shared = word.common_prefix(input).size + word.common_suffix(input).size
-    2 * shared >= max(word.size, input.size)
-  })
+  lost(words(old_text), words(new_text)).any(word => is_like(word, input))
+}
+
+internal fn is_like(word: Str, other: Str) -> Bool {
+  shared = word.common_prefix(other).size + word.common_suffix(other).size
+  2 * shared >= max(word.size, other.size)
 }
 
 fn words(text: Str) -> List<Text> {
@@ -46,6 +48,13 @@ fn lost<T: Key + Copy>(old_items: [T], new_items: [T]) -> List<T> {
 }
 
 internal fn leading_letters(text: Str) -> Str { unicode.split_prefix_where(text, is_word_part).0 }
+
+// Cuts the text at both ends of its last word.
+internal fn last_word(text: Str) -> (Str, Str, Str) {
+  (rest, separator) = unicode.split_suffix_where(text, char => not is_word_part(char))
+  (head, word) = unicode.split_suffix_where(rest, is_word_part)
+  (head, word, separator)
+}
 
 // It's empty if the text is.
 internal fn first_char(text: Str) -> Str {

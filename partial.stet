@@ -5,8 +5,9 @@ import ./corrections { is_word }
 import ./edits { without }
 import ./field { Field, Span }
 import ./letters {
-  has_lost_letter, have_char_in_common, is_like_lost_word, last_character, lost_letters,
+  has_lost_letter, have_char_in_common, is_like_lost_word, last_character, last_word, lost_letters,
 }
+import ./rewritten { Place, takes_from_old_word }
 import ./splices { around, difference, is_one_character }
 import ./touched { Touched, infer_within }
 
@@ -45,23 +46,27 @@ fn goes_on_beside_change(old_text: Str, previous: Span, new_text: Str, composing
   if old_head == new_head { return old_input == new_input }
 
   // Text that's only added just before the underline is a commit, and this is the next composition.
+  // And if the input has grown by the word before it, a backspace has joined the two.
+  has_grown = new_input != old_input
   old_text[previous.end..] == new_text[composing.end..]
     and new_input.strip_prefix(old_input) is some(added)
     and not new_head.starts_with(old_head)
     and not has_lost_letter(added, old_head, new_head)
+    and not (has_grown and new_input == last_word(old_head).1 + old_input)
 }
 
 // Takes out whatever is both new and being composed. The rest of that span was there before.
-// `under` is the committed text that the last report's composition stood in for.
+// `previous` is the last report's underline.
 internal fn without_new_text(
   committed: Field,
   shown: Str,
-  under: Span?,
+  previous: Span?,
   field: Field,
   composing: Span,
   touched: Touched?,
 ) -> Field {
   proved require composing.is_in(field.text)
+  proved require (previous else committed.selection).is_in(shown)
 
   change = infer_within(touched, committed, field) else return field
   if change.label == :drag { return field }
@@ -78,6 +83,7 @@ internal fn without_new_text(
 
   // An edit that covers a whole word or several places removes some text just to put it back.
   // Reporting input early is better than deleting that. Selected text really is replaced.
+  under = previous.map(span => around(span, shown).span_in(committed.text))
   replaces_selection = committed.selection == change.removed or committed.selection == under
   if not replaces_selection and was_shown(composing, field.text, shown) { return field }
 
@@ -87,7 +93,16 @@ internal fn without_new_text(
   may_lose_text = may_be_old(overlap, composing, field.text, kept)
     and may_be_old(overlap, composing, field.text, shown)
     and not follows_respelling(overlap, field.text, shown)
-  if may_lose_text { field } else { settled }
+  if may_lose_text { return field }
+
+  // A correction of another word may have made up for what would be missing.
+  var worked: List<Place> = [Place { text: kept, span: Span.caret(committed.selection.start) }]
+  if under is some(piece) and piece.is_in(kept) and committed.selection.is_empty() {
+    worked.push(Place { text: kept, span: piece })
+  }
+
+  last = Place { text: shown, span: previous else committed.selection }
+  if takes_from_old_word(overlap, composing, field, worked, last) { field } else { settled }
 }
 
 // Whether the new text would be short of some of the old without the span, which is part of `word`.

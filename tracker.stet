@@ -302,7 +302,7 @@ fn Tracker.settled_part(self, field: Field, touched: Touched?) -> Field? {
   without_new_text(
     @committed,
     @shown.text,
-    @under_composition(),
+    @shown.composing,
     @as_last_edited(field) else field,
     composing,
     touched,

@@ -107,6 +107,10 @@ fn main() {
   both_sides = Field("a{words}a {words}a", between.selection, underline)
   check("a change on each side", [between, both_sides], :other, Span(0, between.text.size))
 
+  shortcut = Field("{letters}n x", middle)
+  spelled = Field("{letters}tn {letters}n", Span.caret(repeats + 1), Span(0, repeats + 2))
+  check("a word that's spelled again", [shortcut, spelled], :other, Span(repeats, repeats + 3))
+
   misspelled = at_end("{letters}x{letters} ")
   corrected = at_end("{letters}y{letters} ")
   check("one long word", [misspelled, corrected], :correction, Span(0, 2 * repeats + 1))

@@ -24,9 +24,8 @@ test "the limits on canceling in README.md are right" {
     == ["other: t(eh helo teh→he hello the)", "backspace: the hel(l→)o the"]
 }
 
-test "the limits on keeping committed text in README.md are right" {
+test "the limit on keeping committed text in README.md is right" {
   expect tracked(["cats <|un>", "cat <s|un>"]) == ["correction: (cats→cat) un"]
-  expect tracked(["o|n omw", "<ot|n> on my way"]) == ["other: o(n omw→ on my way)"]
 }
 
 test "the example of a collaborator's edit in README.md is right" {
