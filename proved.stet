@@ -406,7 +406,7 @@ spec fn field_before(at: Int, steps: [Step], first: Field) -> Field {
   if at == 0 { first } else { steps[at - 1].field }
 }
 
-pub type Event = report(Field) | receive(Edit)
+pub type Event = report(Field) | receive(Edit) | receive_text(Text)
 
 // An editor that applies their edits and mine has the field's text whenever nothing is being
 // composed, and reporting the field that it was told to show gives no edit.
@@ -427,6 +427,12 @@ pub fn follow_with_collaborators(first: Field, events: [Event]) -> Bool {
         document = change.apply(document)
         field = received.field
         if tracker.update(field) is not none { return false }
+      }
+      :receive_text(text) => {
+        answer = tracker.receive_text(text) else continue
+        document = answer.change.apply(document)
+        field = answer.received.field
+        if document != text or tracker.update(field) is not none { return false }
       }
     }
   }
@@ -548,4 +554,28 @@ pub fn keep_selected_text(field: Field, change: Edit, at: Size) -> Bool {
 
   now = if left < change.at { left } else { left + change.inserted.size }
   (selection.start <= now < selection.end) == (field.selection.start <= at < field.selection.end)
+}
+
+// Their whole text does just what the edit that was worked out would, and gets the same answer.
+pub fn receive_text_as_an_edit(waiting: Tracker, text: Str) -> Bool {
+  claim succeeds and result
+
+  var by_text = copy waiting, by_edit = copy waiting
+  answer = by_text.receive_text(text) else return by_text == waiting
+  by_edit.receive(answer.change) == answer.received and by_edit == by_text
+}
+
+// Any text does the same in UTF-16 units as in bytes, and gets the same answer.
+pub fn receive_text_in_utf16(waiting: Tracker, text: Str) -> Bool {
+  claim succeeds and result
+
+  var in_bytes = copy waiting, in_units = copy waiting
+  found = in_units.receive_text_utf16(text)
+  expected = in_bytes.receive_text(text) else return found is none and in_units == waiting
+  answer = found else return false
+  in_units == in_bytes
+    and answer.change == expected.change.to_utf16(waiting.committed.text)
+    and answer.received.field == expected.received.field.to_utf16()
+    and answer.received.patch == expected.received.patch?.to_utf16(waiting.shown.text)
+    and answer.received.dropped_input == expected.received.dropped_input
 }

@@ -170,6 +170,21 @@ pub fn Tracker.receive_utf16(edit self, change: Utf16Edit) -> Utf16Received fail
 // Takes a collaborator's new version of the committed text, as the smallest edit that gives it. It
 // returns none, and changes nothing, if the text is the same.
 pub fn Tracker.receive_text(edit self, text: Str) -> ReceivedText? {
+  spec before = old self
+  claim @committed.text == text
+  claim (result is none) == (before.committed.text == text)
+  claim if result is some(answer) {
+    answer.change.turns(before.committed.text, @committed.text)
+      and answer.change.keeps_characters_whole(before.committed.text, @committed.text)
+      and answer.change.label == :other
+      and answer.change.at == answer.change.removed.start
+  } else {
+    self == before
+  }
+
+  claim never panics
+  claim terminates
+
   change = try edit_between(@committed.text, text, @under_composition())
   received = @receive(change) catch _ { panic("an edit fits the text that it was worked out from") }
   ReceivedText { change, received }
@@ -177,6 +192,10 @@ pub fn Tracker.receive_text(edit self, text: Str) -> ReceivedText? {
 
 // The same, with positions that count UTF-16 code units.
 pub fn Tracker.receive_text_utf16(edit self, text: Str) -> Utf16ReceivedText? {
+  claim @committed.text == text
+  claim never panics
+  claim terminates
+
   document = copy @committed.text
   old_text = copy @shown.text
   ReceivedText { change, received } = try @receive_text(text)
