@@ -1,7 +1,7 @@
 # Notes
 
 ## Open questions about the spec
-None.
+- **Should a report be all committed whenever skipped reports might hide old letters in it?** Rule 8 is tested for one key or tap that comes with corrections. If a report has several of my steps and a shortcut that supplies the same letters, spelling can't always settle it. `omw and|`, `on my way <a|>` is read as a correction of both words and a new `a`. If it was two backspaces, the old `a` is deleted until the commit. The alternative is to commit whatever shares a letter with the corrected text, but then the `h` of `teh|`, `the <h|>` would no longer wait.
 
 ## Rules that must always hold
 1. Applying the edit to the old text gives exactly the new text, and there's no edit if the text is the same.

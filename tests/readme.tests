@@ -1,6 +1,6 @@
-import typist { Field, Span, Tracker, Utf16Edit }
+import typist { Field, Received, Span, Tracker, Utf16Edit }
 
-import ./notation { inferred, tracked }
+import ./notation { field, inferred, tracked, waiting }
 
 test "the table of labels in README.md is right" {
   expect inferred("a|aa", "aa|aa") == "typing: a(→a)aa"
@@ -36,4 +36,18 @@ test "the example of a collaborator's edit in README.md is right" {
   expect received.patch?.removed == Span(9, 10) and received.field.selection == Span.caret(9)
   expect tracker.update(Field.from_utf16("I like 猫!", Span.caret(8)))?.inserted == "猫"
   expect tracker.committed.text == "I like 猫!"
+}
+
+test "the example of a collaborator's whole text in README.md is right" {
+  var tracker = Tracker(Field.from_utf16("I like .", Span.caret(7)))
+  _ = tracker.update(Field.from_utf16("I like ねこ.", Span.caret(9), composing: Span(7, 9)))
+  answer = tracker.receive_text_utf16("I like !") else panic("the text is new")
+  expect answer.change.removed == Span(7, 8) and answer.change.inserted == "!"
+  expect answer.received.field.text == "I like ねこ!"
+}
+
+test "the limit on a collaborator's whole text in README.md is right" {
+  var tracker = waiting(["a b| c d", "a <bk|> c d"])
+  expect tracker.receive_text("A b C d")?.received
+    == Received { field: field("A b C| d"), patch: none, dropped_input: true }
 }
