@@ -48,6 +48,13 @@ pub fn tracked(states: [Str]) -> List<Text> {
   edits
 }
 
+// Returns the editor's text once a tracker has been given each state in turn.
+pub fn committed_after(states: [Str]) -> Text {
+  var tracker = Tracker(field(states[0]))
+  for state in states[1..] { _ = tracker.update(field(state)) }
+  tracker.committed.text
+}
+
 // A collaborator's edit.
 pub fn replacing(start: Int, end: Int, inserted: Str) -> Edit {
   Edit { label: :other, removed: Span(start, end), at: start, inserted }

@@ -2,19 +2,13 @@
 
 import typist { Field, Span, Tracker }
 
-import ./notation { field, tracked }
+import ./notation { committed_after, field, tracked }
 
 test "a report is all committed if its correction spells the underlined word again" {
   expect tracked(["o|n omw", "<ot|n> in my way"]) == ["other: o(n omw→tn in my way)"]
   expect tracked(["o|n omw", "<ot|n> on my way"]) == ["other: o(n omw→tn on my way)"]
   expect tracked(["o|n omw", "<ot|n> on my way", "ot|n on my way"])
     == ["other: o(n omw→tn on my way)"]
-}
-
-fn committed_after(states: [Str]) -> Text {
-  var tracker = Tracker(field(states[0]))
-  for state in states[1..] { _ = tracker.update(field(state)) }
-  tracker.committed.text
 }
 
 test "old letters stay though a correction supplies the same ones" {
