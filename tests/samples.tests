@@ -72,3 +72,13 @@ pub fn texts_of(pieces: [Str], limit: Int) -> List<Text> {
 
   texts
 }
+
+pub fn has_in_order(text: Str, letters: Str) -> Bool {
+  wanted = letters.char_list()
+  var found = 0
+  for char in text.chars {
+    if wanted.get(found) == char { found += 1 }
+  }
+
+  found == wanted.size
+}

@@ -3,6 +3,7 @@
 import typist { Field, Span, Tracker }
 
 import ./notation { committed_after, field, tracked }
+import ./samples { has_in_order }
 
 test "a report is all committed if its correction spells the underlined word again" {
   expect tracked(["o|n omw", "<ot|n> in my way"]) == ["other: o(n omw→tn in my way)"]
@@ -101,15 +102,6 @@ fn Style.field(self, text: Str, caret: Int) -> Field {
     Span.caret(caret),
     if self == :nothing or start == end { none } else { Span(start, end) },
   )
-}
-
-fn has_in_order(text: Str, letters: Str) -> Bool {
-  var found = 0
-  for byte in text.bytes {
-    if letters.bytes.get(found) == byte { found += 1 }
-  }
-
-  found == letters.size
 }
 
 // The key replaces `removed`, which is a part of the phrase at the caret.
