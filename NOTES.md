@@ -1,7 +1,7 @@
 # Notes
 
 ## Open questions about the spec
-- **Should a report be all committed whenever skipped reports might hide old letters in it?** Rule 8 is tested for one key or tap that comes with corrections. If a report has several of my steps and a shortcut that supplies the same letters, spelling can't always settle it. `omw and|`, `on my way <a|>` is read as a correction of both words and a new `a`. If it was two backspaces, the old `a` is deleted until the commit. The alternative is to commit whatever shares a letter with the corrected text, but then the `h` of `teh|`, `the <h|>` would no longer wait.
+- **Should the exception for one character after my word come before taking a report apart?** It doesn't now, since it's an exception to the rule for reports that aren't taken apart. So `ko <to|>`, `không to <t|>` is read as a backspace and a correction to `không to`, and a cancel leaves `không to to`. The other order would delete the old `y` in `thx <you|>`, `thank you <y|>`.
 
 ## Rules that must always hold
 1. Applying the edit to the old text gives exactly the new text, and there's no edit if the text is the same.
@@ -11,7 +11,7 @@
 5. A composition that I cancel leaves no edit behind, apart from the limits that README.md gives.
 6. An editor that applies every edit, mine and my collaborators', has the same text as the field whenever nothing is being composed. Theirs never come back as mine.
 7. What I type or delete in an underlined word is reported where I did it, wherever I tap before it's committed.
-8. My editor never loses committed text that's still in the field, unless I had selected it, apart from the one limit that README.md gives, about `cats <|un>`.
+8. My editor never loses committed text that's still in the field, unless I had selected it, apart from the limits that README.md gives: a repeated word, a repeated letter at the underline's edge, and `cats <|un>`.
 9. Keys in an underlined word change nothing outside the stretch that they worked in, wherever I tap.
 10. A collaborator's edit that doesn't clash never drops my input or commits it early, and my keys are still reported where I made them, apart from the limit that README.md gives.
 11. After I give a tracker their whole text, the committed text is exactly that text. No text is refused.
@@ -38,8 +38,9 @@
 - A correction beside a composition that goes on is an edit of its own, with its own label, and the input goes on waiting.
 - If one report has a key in the underlined word and a correction on one side, it counts as two, with the correction first.
 - A report isn't taken apart if both sides changed, if the underline is new or was empty, if text was only added just before it, or if letters may have crossed its edge. All of it is then committed, unless the underlined input is plainly new.
-- An underlined word is compared with the old word in its place, and not with one that a correction spells elsewhere. If it may hold letters of that word, or of one that a key joined to it, all of the report is committed.
-- New input after a word that's like it goes on waiting, as in `teh it|`, `the it <i|>`. But if a shortcut may have ended in that word, as in `wanna to|`, `want to <t|>`, it's committed.
+- README.md has the rule for a report that changes another word than mine. My word takes in the rest of a word that's only partly underlined, unless its script has no spaces. After a tap outside the underline, both words are mine. Selected letters that weren't underlined don't count.
+- That rule's exception needs my word itself before the space, or joined to the word before it. So `thx u|`, `thank you <u|>` is all committed. It doesn't cover a character that was underlined already, or one that may be the start of an old word, as in `tge to| the`, `the to <t|>he`.
+- Where that rule says nothing, an underlined word is compared with the old word in its place, and not with one that a correction spells elsewhere. If it may hold letters of that word, or of one that a key joined to it, all of the report is committed.
 - If a word is split, and the half that stays underlined may hold old text, all of it is committed. Input that's reported early is better than text that's lost.
 - If one report commits a composition and starts the next with new input, the next edit is placed at that input, wherever the selection last was.
 - A tracker that starts during a composition takes all of the field's text as committed.

@@ -2,11 +2,12 @@
 
 import unicode
 
-import ./corrections { is_word_part }
+import ./corrections { is_letter_part }
 import ./field { Field, Span }
 import ./keystrokes
 import ./letters {
-  first_char, has_lost_letter, have_char_in_common, leading_letters, lost_letters, reversed,
+  first_char, has_lost_letter, have_char_in_common, leading_letters, leading_word, lost_letters,
+  reversed,
 }
 import ./splices { Splice, around, difference, is_one_character }
 
@@ -127,11 +128,11 @@ fn may_have_crossed(edge: Edge, other: Edge) -> Bool {
 // Whether what seems typed is the whole of the next word, which a key has joined to this one. A
 // shortcut further off may have made up for the space that went, and even for the word.
 fn has_joined(was: Edge, now: Edge) -> Bool {
-  (neighbor, beyond) = unicode.split_prefix_where(was.outside.trim_start(), is_word_part)
+  (neighbor, beyond) = unicode.split_prefix_where(was.outside.trim_start(), is_letter_part)
   is_neighbor = not neighbor.is_empty() and now.keyed == neighbor and now.inside.is_empty()
   if not is_neighbor or now.outside.ends_with(beyond) { return false }
 
-  neighbor != leading_letters(now.outside.trim_start())
+  neighbor != leading_word(now.outside.trim_start())
     or has_lost_letter(neighbor, was.outside, now.outside)
     or (not is_one_character(neighbor) and not lost_letters(was.outside, now.outside).is_empty())
 }

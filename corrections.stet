@@ -104,17 +104,26 @@ internal fn is_word(text: Str) -> Bool {
   not text.is_empty() and unicode.split_prefix_where(text, is_word_part).1.is_empty()
 }
 
+// A Korean keyboard rewrites one syllable at a time, so a correction doesn't cover its whole word.
 internal fn is_word_part(char: Char) -> Bool {
-  // Most of these have no spaces, so a word would run on for a whole sentence. A Korean keyboard
-  // rewrites one syllable at a time.
-  if unicode.script(char) is :han | :hiragana | :katakana | :hangul | :thai | :lao | :khmer
-      | :myanmar {
+  is_spaced_letter(char) and unicode.script(char) != :hangul
+}
+
+// Whether it's part of a word in a script with spaces. In others a word would run on for a whole
+// sentence.
+internal fn is_spaced_letter(char: Char) -> Bool {
+  if unicode.script(char) is :han | :hiragana | :katakana | :thai | :lao | :khmer | :myanmar {
     return false
   }
 
   // These blocks have Japanese letters that belong to no one script, such as the long vowel mark.
   if char is '\u{3000}'..='\u{30ff}' | '\u{ff66}'..='\u{ff9f}' { return false }
 
+  is_letter_part(char)
+}
+
+// Whether it's part of a word in any script.
+internal fn is_letter_part(char: Char) -> Bool {
   // This makes an emoji of the character before it, even if that's a letter or a digit.
   if char == '\u{fe0f}' { return false }
 

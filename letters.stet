@@ -2,7 +2,7 @@
 
 import unicode
 
-import ./corrections { is_word_part }
+import ./corrections { is_letter_part, is_word_part }
 
 internal fn have_char_in_common(text: Str, other: Str) -> Bool {
   chars = Set.of(text.char_list())
@@ -48,6 +48,9 @@ fn lost<T: Key + Copy>(old_items: [T], new_items: [T]) -> List<T> {
 }
 
 internal fn leading_letters(text: Str) -> Str { unicode.split_prefix_where(text, is_word_part).0 }
+
+// The same, in any script.
+internal fn leading_word(text: Str) -> Str { unicode.split_prefix_where(text, is_letter_part).0 }
 
 // Cuts the text at both ends of its last word.
 internal fn last_word(text: Str) -> (Str, Str, Str) {

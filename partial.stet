@@ -7,6 +7,7 @@ import ./field { Field, Span }
 import ./letters {
   has_lost_letter, have_char_in_common, is_like_lost_word, last_character, last_word, lost_letters,
 }
+import ./my_word { Verdict }
 import ./rewritten { Place, takes_from_old_word }
 import ./splices { around, difference, is_one_character }
 import ./touched { Touched, infer_within }
@@ -64,19 +65,22 @@ internal fn without_new_text(
   field: Field,
   composing: Span,
   touched: Touched?,
+  verdict: Verdict?,
 ) -> Field {
   proved require composing.is_in(field.text)
   proved require (previous else committed.selection).is_in(shown)
 
   change = infer_within(touched, committed, field) else return field
-  if change.label == :drag { return field }
+  if change.label == :drag or verdict == :commit { return field }
+  if verdict == :wait { return without_input(composing, field.text) }
 
+  // The rest is for reports that the rule about my word doesn't settle.
   start = max(composing.start, change.at)
   end = min(composing.end, change.at + change.inserted.size)
   if start >= end { return field }
 
   overlap = Span(start, end)
-  settled = Field.settled(without(field.text, overlap), Span.caret(start))
+  settled = without_input(overlap, field.text)
   if not have_char_in_common(change.removed.text_in(committed.text), overlap.text_in(field.text)) {
     return settled
   }
@@ -103,6 +107,12 @@ internal fn without_new_text(
 
   last = Place { text: shown, span: previous else committed.selection }
   if takes_from_old_word(overlap, composing, field, worked, last) { field } else { settled }
+}
+
+fn without_input(input: Span, text: Str) -> Field {
+  proved require input.is_in(text)
+
+  Field.settled(without(text, input), Span.caret(input.start))
 }
 
 // Whether the new text would be short of some of the old without the span, which is part of `word`.

@@ -7,6 +7,7 @@ import ./combined { before_key }
 import ./edits { Edit, Label, Utf16Edit }
 import ./field { Field, Span }
 import ./keystrokes
+import ./my_word
 import ./splices { Splice }
 import ./tracker { Tracker, differs_only_in }
 import ./typist { infer }
@@ -255,10 +256,12 @@ fn followed(waiting: Tracker, field: Field) -> Edit? {
   tracker.follow(field)
 }
 
-// The key may come alone, or with a correction.
+// The key may come alone, or with a correction, and it may be in a word outside the underline.
 fn is_key(before: Field, field: Field) -> Bool {
   field.text != before.text
-    and (keystrokes.find(before, field) is not none or before_key(before, field) is not none)
+    and (keystrokes.find(before, field) is not none
+      or before_key(before, field) is not none
+      or my_word.by_caret(before, field) is not none)
 }
 
 // A report that's taken apart does just what two would: one with the correction, which leaves the

@@ -6,6 +6,7 @@ import ./edits { Edit, Utf16Edit }
 import ./field { BadSpan, Field, Span }
 import ./inference { infer }
 import ./keystrokes
+import ./my_word
 import ./partial { without_composition, without_new_text }
 import ./remote {
   Received, ReceivedText, Replacement, Utf16Received, Utf16ReceivedText, clashes, edit_between,
@@ -325,6 +326,7 @@ fn Tracker.settled_part(self, field: Field, touched: Touched?) -> Field? {
     @as_last_edited(field) else field,
     composing,
     touched,
+    my_word.verdict(@committed.text, @shown, field),
   )
 }
 

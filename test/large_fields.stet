@@ -111,6 +111,10 @@ fn main() {
   spelled = Field("{letters}tn {letters}n", Span.caret(repeats + 1), Span(0, repeats + 2))
   check("a word that's spelled again", [shortcut, spelled], :other, Span(repeats, repeats + 3))
 
+  toned = Span(2, repeats + 5)
+  rewritten = Field("y {letters}ủ", Span.caret(toned.end), toned)
+  check("a rewritten letter", [at_end("x {letters}u"), rewritten], :other, Span(0, repeats + 3))
+
   misspelled = at_end("{letters}x{letters} ")
   corrected = at_end("{letters}y{letters} ")
   check("one long word", [misspelled, corrected], :correction, Span(0, 2 * repeats + 1))

@@ -2,7 +2,7 @@
 
 import typist { Field, Span, Tracker }
 
-import ./notation { field, reported, waiting }
+import ./notation { committed_after, field, reported, waiting }
 import ./samples { code_point_breaks, has_in_order }
 
 test "a report is all committed if its underlined text shares a letter with my word" {
@@ -31,6 +31,23 @@ test "one underlined character after my word and a space goes on waiting" {
   var tracker = waiting([start])
   expect reported(edit tracker, both) != "nothing"
   expect tracker.cancel() == field(kept)
+}
+
+test "my word may be partly underlined or selected, or be outside the underline" {
+  expect committed_after([each("ko ng<u|>", "ko ng[u]"), "không <ngủ|>"]) == "không ngủ"
+  expect committed_after(["| ko ngu", "<hi|> ko ngu", "<hi> ko ngu|", "hi không <ngủ|>"])
+    == "hi không ngủ"
+}
+
+test "the exception doesn't take an old letter for new input" {
+  (start, both) = each(
+    ("thx u|", "thank you <u|>"),
+    ("i <I|>", "I <I|>"),
+    ("tge to| the", "the to <t|>he"),
+    ("teh t|he", "the <t|>e"),
+    ("an| a alot", "an <a|> a lot"),
+  )
+  expect committed_after([start, both]) == field(both).text
 }
 
 table Correction | wrong: Str | right: Str {

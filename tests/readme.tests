@@ -1,6 +1,6 @@
 import typist { Field, Received, Span, Tracker, Utf16Edit }
 
-import ./notation { field, inferred, tracked, waiting }
+import ./notation { committed_after, field, inferred, tracked, waiting }
 
 test "the table of labels in README.md is right" {
   expect inferred("a|aa", "aa|aa") == "typing: a(→a)aa"
@@ -24,7 +24,9 @@ test "the limits on canceling in README.md are right" {
     == ["other: t(eh helo teh→he hello the)", "backspace: the hel(l→)o the"]
 }
 
-test "the limit on keeping committed text in README.md is right" {
+test "the limits on keeping committed text in README.md are right" {
+  expect committed_after(["im am|", "I am <a|>"]) == "I am "
+  expect committed_after(["gonna to to |", "going to to <to|>"]) == "going to to "
   expect tracked(["cats <|un>", "cat <s|un>"]) == ["correction: (cats→cat) un"]
 }
 

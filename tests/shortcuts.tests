@@ -50,14 +50,14 @@ test "new input goes on waiting beside a correction that has the same letters" {
   expect committed_after(["teh | you", "teh <to|> you", "the <to|>you"]) == "the you"
 }
 
-test "new input goes on waiting after a word that's like it, unless a shortcut may end in that" {
+test "new input goes on waiting after a word that's like it" {
   expect committed_after(["teh it|", "the it <i|>"]) == "the it "
   expect committed_after(["teh |", "teh <it|>", "the it <i|>"]) == "the it "
   expect committed_after(["helllo to|", "hello to <t|>"]) == "hello to "
   expect committed_after(["thx so on|", "thank you so on <o|>"]) == "thank you so on "
   expect committed_after(["teh a <|n>", "the a <a|n>"]) == "the a n"
   expect committed_after(["so i <|t>", "so I <i|t>"]) == "so I t"
-  expect committed_after(["wanna to|", "want to <t|>"]) == "want to t"
+  expect committed_after(["wanna to|", "want to <t|>"]) == "want to "
 }
 
 table Correction | wrong: Str | right: Str {
@@ -104,15 +104,27 @@ fn Style.field(self, text: Str, caret: Int) -> Field {
   )
 }
 
+// This is README.md's limit: one letter is taken for new after a word that's the same as mine.
+fn is_after_repeated_word(both: Field, before: Field) -> Bool {
+  mine = before.composing else return false
+  underline = both.composing else return false
+  underline.end - underline.start == 1
+    and " {both.text[..underline.start]}".ends_with(" {before.text[mine.start..mine.end]} ")
+}
+
 // The key replaces `removed`, which is a part of the phrase at the caret.
 fn expect_kept(sides: Sides, phrase: Str, caret: Int, removed: Span, inserted: Str) {
   old_text = sides.old_head + phrase + sides.old_tail
   text = sides.head + phrase[..removed.start] + inserted + phrase[removed.end..] + sides.tail
+  old_caret = sides.old_head.size + caret
   old_letters = phrase[..removed.start] + phrase[removed.end..]
   for old_style in Style.all {
     for style in [Style.whole_word, :up_to_caret] {
-      var tracker = Tracker(old_style.field(old_text, sides.old_head.size + caret))
-      _ = tracker.update(style.field(text, sides.head.size + removed.start + inserted.size))
+      both = style.field(text, sides.head.size + removed.start + inserted.size)
+      if is_after_repeated_word(both, Style.whole_word.field(old_text, old_caret)) { continue }
+
+      var tracker = Tracker(old_style.field(old_text, old_caret))
+      _ = tracker.update(both)
       document = tracker.committed.text
       expect document.strip_prefix(sides.head)?.strip_suffix(sides.tail) is some(between)
         and has_in_order(between, old_letters)
