@@ -88,6 +88,24 @@ test "of edits that are equally small, the last is taken unless only the first s
   expect reported(edit tracker, "a hi hell|o") == "composition: a hi hel(→l)o"
 }
 
+test "their word stays out of my selection" {
+  var tracker = waiting(["one [two] three"])
+  change = inserting(3, " tall")
+  expect_patch(edit tracker, "one tall two three", change, "one tall [two] three", change)
+
+  // Here each of the smallest edits touches the selection.
+  var at_start = waiting(["[two] three"])
+  before = inserting(0, "tall ")
+  expect_patch(edit at_start, "tall two three", before, "tall [two] three", before)
+}
+
+test "their list item isn't joined to my input" {
+  var tracker = waiting(["- one\n- |", "- one\n- <new|>"])
+  expect tracker.receive_text("- one\n- two\n- ")?.received.field == field("- one\n- two\n- <new|>")
+  expect tracker.update(field("- one\n- two\n- new|"))
+    == Edit { label: :composition, removed: Span.caret(14), at: 14, inserted: "new" }
+}
+
 fn in_units(start: Int, end: Int, inserted: Str) -> Utf16Edit {
   Utf16Edit { label: :other, removed: Span(start, end), at: start, inserted }
 }
