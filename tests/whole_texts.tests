@@ -161,12 +161,33 @@ fn expect_smallest(start: Tracker, text: Str) {
 
   rivals = smallest_edits(start.committed.text, text)
   expect rivals.has(change)
-  expect received.patch is not none or rivals.all(rival => is_clash(start, rival))
+  patches = rivals.filter_map(rival => answer_to(start, rival).patch)
+  expect received.patch is not none or patches.is_empty()
+  if patches.any(patch => is_clear_of(patch, start.shown)) {
+    expect received.patch is some(patch) and is_clear_of(patch, start.shown)
+  }
+
+  // If they all clash, my selection is the one that a cancel restores.
+  mine = selected(if patches.is_empty() { start.committed } else { start.shown })
+  answers = rivals.map(rival => answer_to(start, rival))
+  keeps_mine = answers.any(answer => {
+    (answer.patch is not none or patches.is_empty()) and selected(answer.field) == mine
+  })
+
+  if keeps_mine { expect selected(received.field) == mine }
 }
 
-fn is_clash(start: Tracker, change: Edit) -> Bool {
+fn answer_to(start: Tracker, change: Edit) -> Received {
   var tracker = copy start
-  tracker.receive(change).patch is none
+  tracker.receive(change)
+}
+
+fn selected(shown: Field) -> Str { shown.text[shown.selection.start..shown.selection.end] }
+
+fn is_clear_of(patch: Edit, shown: Field) -> Bool {
+  [shown.selection, shown.composing else shown.selection].all(
+    span => patch.removed.end < span.start or span.end < patch.removed.start
+  )
 }
 
 test "the edit is one of the smallest" (head: Pieces, taken: Pieces, put: Pieces, tail: Pieces) {
@@ -197,6 +218,37 @@ test "my input is dropped only if every smallest edit clashes, in any compositio
       typed = "{old_text[..piece.start]}k{old_text[piece.end..]}"
       expect tracker.update(Field(typed, Span.caret(input.end), input)) is none
       for new_text in texts { expect_smallest(tracker, new_text) }
+    }
+  }
+}
+
+test "their edit keeps clear of my selection if it can, or else leaves the same text selected" {
+  set_time_limit(120s)
+  texts = texts_of(["a", each("b", "\u{301}")], 4)
+  for old_text in texts {
+    for selection in selections(old_text) {
+      for new_text in texts {
+        expect_smallest(Tracker(Field(old_text, selection)), new_text)
+      }
+    }
+  }
+}
+
+// The best place for their edit may be between the two, and not at an end of the repeated text.
+test "their edit keeps clear of both my underline and my selection, wherever those are" {
+  set_time_limit(120s)
+  (unit, times) = each(("a", 5), ("ab", 3), ("e\u{301}", 3), ("🇩🇪", 3))
+  old_text = unit.repeat(times)
+  new_text = unit.repeat(times + each(-1, 1))
+  for piece in selections(old_text) {
+    for input in ["", "k", old_text[piece.start..piece.end]] {
+      typed = old_text[..piece.start] + input + old_text[piece.end..]
+      for selection in selections(typed) {
+        var tracker = Tracker(Field(old_text, piece))
+        underline = Span(piece.start, piece.start + input.size)
+        expect tracker.update(Field(typed, selection, underline)) is none
+        expect_smallest(tracker, new_text)
+      }
     }
   }
 }
