@@ -49,4 +49,4 @@
 - An edit of theirs that removes nothing and inserts nothing never clashes. One that puts back the same text does.
 - If the selection that a cancel would restore reaches outside the piece that my composition stands in for, it stays with its text and not with the underline.
 - Their text counts as any other once it's in. If it joins my word or my character, then a correction of that word or a key in that character covers it too. So does a conversion that replaces a selection, if their text went into a part of it that the underline had left.
-- Their whole text counts as the smallest single edit that gives it, in whole characters. If several are equally small, it's the last of them, or the first if the last would clash and the first wouldn't.
+- Their whole text counts as the smallest single edit that gives it, in whole characters. README.md says how it's chosen from several that are equally small. Text that's only next to my selection, caret or underline touches it. If they all clash, my selection is the one that a cancel restores. Of those that are as good, it's the last of all, or else the first that will do.

@@ -15,6 +15,11 @@ internal fn Span.covers(self, other: Span) -> Bool { @start <= other.start and o
 
 internal fn Span.touches(self, other: Span) -> Bool { @start <= other.end and other.start <= @end }
 
+// Whether a change to this span would remove some of the other's text, or put text inside it.
+internal fn Span.cuts_into(self, other: Span) -> Bool {
+  not other.is_empty() and @start < other.end and other.start < @end
+}
+
 internal fn Span.shifted(self, shift: Int) -> Span {
   proved require Size.of(@start) is not none and Size.of(@end) is not none
   proved require -(1 << 56) <= shift <= 1 << 56

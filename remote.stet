@@ -2,7 +2,7 @@
 
 import ./edits { Edit, Utf16Edit }
 import ./field { BadSpan, Field, Span, Utf16Field }
-import ./splices { Smallest, Splice, smallest }
+import ./splices { Splice, smallest }
 
 // What an editor has to do about a collaborator's edit.
 pub data Received {
@@ -37,16 +37,31 @@ pub data ReceivedText {
 // The same, with positions that count UTF-16 code units.
 pub data Utf16ReceivedText { change: Utf16Edit, received: Utf16Received }
 
-// Returns the smallest edit that gives their text, or none if that's the same. In repeated text
-// there are several, and if any of them is clear of my composition's piece, the first or last is.
-internal fn edit_between(committed: Str, theirs: Str, piece: Span?) -> Edit? {
-  if committed == theirs { return none }
+// Returns the smallest edits that are worth comparing, and none if their text is the same. In
+// repeated text there are many. The last or the first is as good as any, unless the edit can fit
+// between my selection and my composition, the earlier of which ends at `gap`.
+internal fn edits_between(committed: Str, theirs: Str, gap: Int?) -> List<Edit> {
+  claim result.is_empty() == (committed == theirs)
+  claim every change in result {
+    change.turns(committed, theirs)
+      and change.keeps_characters_whole(committed, theirs)
+      and change.label == :other
+      and change.at == change.removed.start
+  }
 
-  Smallest { earliest, latest } = smallest(committed, theirs)
-  last = edit_by(latest, committed, theirs)
-  if piece is not some(span) or not clashes(last, span) { return last }
-  first = edit_by(earliest, committed, theirs)
-  if clashes(first, span) { last } else { first }
+  if committed == theirs { return [] }
+
+  range = smallest(committed, theirs)
+  var edits: List<Edit> = [edit_by(range.latest, committed, theirs)]
+  if range.earliest == range.latest { return edits }
+
+  edits.push(edit_by(range.earliest, committed, theirs))
+  if gap is some(at) and range.earliest.head <= at < range.latest.head {
+    edits.push(edit_by(range.whole_from(at, committed, theirs), committed, theirs))
+    edits.push(edit_by(range.whole_from(at + 1, committed, theirs), committed, theirs))
+  }
+
+  edits
 }
 
 fn edit_by(splice: Splice, committed: Str, theirs: Str) -> Edit {

@@ -57,6 +57,15 @@ internal fn Smallest.slid_to(self, head: Int) -> Splice {
   Splice { head: start, tail: @latest.head + @latest.tail - start }
 }
 
+// Returns the first that starts at `head` or later and splits no character, or else the latest.
+internal fn Smallest.whole_from(self, head: Int, old_text: Str, new_text: Str) -> Splice {
+  proved require self == smallest(old_text, new_text)
+  claim result.fits(old_text, new_text)
+
+  tail = whole_tail(old_text, new_text, @slid_to(head).tail)
+  @slid_to(@latest.head + @latest.tail - tail)
+}
+
 internal fn smallest(old_text: Str, new_text: Str) -> Smallest {
   claim result.earliest.fits(old_text, new_text) and result.latest.fits(old_text, new_text)
 

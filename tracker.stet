@@ -9,7 +9,7 @@ import ./keystrokes
 import ./my_word
 import ./partial { without_composition, without_new_text }
 import ./remote {
-  Received, ReceivedText, Replacement, Utf16Received, Utf16ReceivedText, clashes, edit_between,
+  Received, ReceivedText, Replacement, Utf16Received, Utf16ReceivedText, clashes, edits_between,
 }
 import ./splices { around }
 import ./touched { Touched, infer_within }
@@ -186,7 +186,8 @@ pub fn Tracker.receive_text(edit self, text: Str) -> ReceivedText? {
   claim never panics
   claim terminates
 
-  change = try edit_between(@committed.text, text, @under_composition())
+  changes = edits_between(@committed.text, text, @gap())
+  change = try changes.min_by(each_change => @harm_of(each_change))
   received = @receive(change) catch _ { panic("an edit fits the text that it was worked out from") }
   ReceivedText { change, received }
 }
@@ -204,6 +205,32 @@ pub fn Tracker.receive_text_utf16(edit self, text: Str) -> Utf16ReceivedText? {
     change: change.to_utf16(document) catch _ { panic("an edit fits the text from before it") },
     received: received.to_utf16(old_text) catch _ { panic("a patch fits the text from before it") },
   }
+}
+
+// Returns where the selection or the composition ends in the committed text, whichever is earlier.
+fn Tracker.gap(self) -> Int? {
+  piece = try @under_composition()
+  if @shown.selection.end <= piece.start { @shown.selection.end } else { piece.end }
+}
+
+// Says whether their replacement would clash, change what's selected, and touch my selection or my
+// underline. That's worst first.
+fn Tracker.harm_of(self, change: Edit) -> (Bool, Bool, Bool) {
+  proved require change.fits(@committed.text)
+
+  selection = @shown.selection
+  underline = @shown.composing
+    else return (false, change.removed.cuts_into(selection), change.removed.touches(selection))
+
+  // A clash restores the selection from before the composition.
+  piece = around(underline, @shown.text).span_in(@committed.text)
+  if clashes(change, piece) {
+    return (true, change.removed.cuts_into(@committed.selection), true)
+  }
+
+  theirs = Replacement { removed: change.removed, inserted: change.inserted }
+  place = theirs.place_beside(piece, underline)
+  (false, place.cuts_into(selection), place.touches(selection) or place.touches(underline))
 }
 
 // Makes a replacement that doesn't clash, and returns its place in the field's own text.

@@ -134,7 +134,7 @@ fn main() {
   check_collaborator("😀")
 
   all = Span(0, 2 * repeats)
-  check_whole_text("their longer run", start.text, typed.text, Span.caret(all.end))
+  check_whole_text("their longer run", start.text, typed.text, Span.caret(0))
   check_whole_text("their shorter run", start.text, letters, Span(repeats, all.end), is_clash: true)
   check_whole_text("their change at each end", start.text, "x{start.text}x", all)
   check_whole_text("their half a flag", flags, shifted.text, Span(0, flags.utf16_size()))

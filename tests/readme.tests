@@ -48,7 +48,10 @@ test "the example of a collaborator's whole text in README.md is right" {
   expect answer.received.field.text == "I like ねこ!"
 }
 
-test "the limit on a collaborator's whole text in README.md is right" {
+test "the limits on a collaborator's whole text in README.md are right" {
+  var listing = waiting(["- one\n- |"])
+  expect listing.receive_text("- one\n- two\n- ")?.received.field == field("- one\n- two\n- |")
+
   var tracker = waiting(["a b| c d", "a <bk|> c d"])
   expect tracker.receive_text("A b C d")?.received
     == Received { field: field("A b C| d"), patch: none, dropped_input: true }
