@@ -1,6 +1,9 @@
 // Keys and drags away from an underline that stays.
 
+import typist { Field, Span, Tracker }
+
 import ./notation { field, reported, tracked, waiting }
+import ./samples { picked, selections, texts_of }
 
 test "a key elsewhere is reported where I made it, and my input goes on waiting" {
   var tracker = waiting(["| one two book", "<hi|> one two book", "<hi> one two bo|ok"])
@@ -25,4 +28,149 @@ test "a cancel takes back my input, and keeps the key elsewhere" {
   var tracker = waiting(["book he|lo", "book <hel|lo>", "bo|ok <hello>"])
   expect reported(edit tracker, "boo|ok <hello>") == "typing: bo(→o)ok helo"
   expect tracker.cancel() == field("boook he|lo")
+}
+
+// What I do in the word `oo` before I tap elsewhere. Each state is a report.
+const compositions: List<List<Text>> = [
+  ["<o|o>"],
+  ["<o|o>", "<oo|o>"],
+  ["<oo|>", "<o|>", "<ok|>"],
+  ["<oo|>", "<o|>", "<|>"],
+  ["<oo|>", "<[今日]>"],
+  ["[oo]", "<k|>"],
+  ["|", "<o|>", "<oo|>"],
+]
+
+// The text on each side of the word. The selection counts in the two of them, without the word.
+data Around { head: Text, tail: Text, selection: Span, is_in_head: Bool }
+
+fn shifted(span: Span, shift: Int) -> Span { Span(span.start + shift, span.end + shift) }
+
+// Returns the field with the word in its place, and the word's own selection.
+fn Around.in_word(self, word: Field) -> Field {
+  underline = word.composing.map(span => shifted(span, @head.size))
+  Field(@head + word.text + @tail, shifted(word.selection, @head.size), underline)
+}
+
+fn Around.outside(self, word: Field) -> Field {
+  whole = @in_word(word)
+  Field(
+    whole.text,
+    shifted(@selection, if @is_in_head { 0 } else { word.text.size }),
+    whole.composing,
+  )
+}
+
+// Each report of the steps has to give what it would if the word had no input and no underline, and
+// the commit has to give what it would if their changes had been there from the start.
+fn expect_apart(states: [Text], steps: [Around]) {
+  words = states.map(state => field(state))
+  original = Field(words[0].text, words[0].selection)
+  last = words[words.size - 1]
+  var tracker = composed(words, steps[0]), before = steps[0].outside(original)
+  for step in steps {
+    after = step.outside(original)
+    expect tracker.update(step.outside(last)) == typist.infer(before, after)
+    expect tracker.committed.text == after.text
+    before = after
+  }
+
+  final = steps[steps.size - 1]
+  var replayed = composed(words, final)
+  expect replayed.update(final.outside(last)) is none
+  expect tracker.committed == replayed.committed
+
+  ending = final.outside(Field(last.text, last.selection))
+  expect tracker.update(ending) == replayed.update(ending)
+}
+
+fn composed(words: [Field], around: Around) -> Tracker {
+  var tracker = Tracker(around.in_word(words[0]))
+  for word in words { expect tracker.update(around.in_word(word)) is none }
+  tracker
+}
+
+type Key = letter | space | paste | backspace | forward_delete
+
+// Returns none if the key would touch the word.
+fn Around.after(self, key: Key) -> Around? {
+  var removed = @selection
+  if removed.is_empty() and key == :backspace { removed.start -= 1 }
+  if removed.is_empty() and key == :forward_delete { removed.end += 1 }
+  inserted = match key {
+    :letter => "o"
+    :space => " "
+    :paste => "o k"
+    :backspace | :forward_delete => ""
+  }
+
+  is_in_head = removed.end < @head.size
+  if not is_in_head and removed.start <= @head.size { return none }
+
+  all = @head + @tail
+  text = (try all.slice(0, removed.start)) + inserted + (try all.slice(removed.end, all.size))
+  cut = if is_in_head { text.size - @tail.size } else { @head.size }
+  selection = Span.caret(removed.start + inserted.size)
+  Around { head: text[..cut], tail: text[cut..], selection, is_in_head }
+}
+
+fn Around.tapped(self, selection: Span) -> Around {
+  Around { ..self, selection, is_in_head: selection.start < @head.size }
+}
+
+fn between(head: Str, tail: Str) -> Around {
+  Around { head, tail, selection: Span.caret(0), is_in_head: true }
+}
+
+test "any key that's clear of the underline gives the edit that it would without one" {
+  set_time_limit(120s)
+  states = each(compositions)
+  for side in texts_of(["o", " "], 3) {
+    for selection in selections(side + side) {
+      start = between(side, side).tapped(selection)
+      for key in Key.all {
+        if start.after(key) is some(keyed) { expect_apart(states, [start, keyed]) }
+      }
+    }
+  }
+}
+
+type Presses = List<(u8, Key)> where it.size <= 6
+
+test "so does any run of such keys, with taps between them" (pick: u8, presses: Presses) {
+  var steps: List<Around> = [between("oo k ", " k oo")]
+  for (place, key) in presses {
+    last = steps[steps.size - 1]
+    tapped = last.tapped(picked(last.head + last.tail, place))
+    if tapped.after(key) is some(keyed) { steps.extend([tapped, keyed]) }
+  }
+
+  expect_apart(compositions[Int(pick) % compositions.size], steps)
+}
+
+test "any drag that leaves the underline whole gives the edit that it would without one" {
+  states = each(compositions)
+  all = "abc def"
+  cut = 4
+  for dragged in selections(all) {
+    size = dragged.end - dragged.start
+    if size == 0 or dragged.start < cut < dragged.end { continue }
+
+    start = between(all[..cut], all[cut..]).tapped(dragged)
+    rest = all[..dragged.start] + all[dragged.end..]
+    gap = if start.is_in_head { cut - size } else { cut }
+    for at in 0..=rest.size {
+      text = rest[..at] + all[dragged.start..dragged.end] + rest[at..]
+      for is_in_head in [true, false] {
+        if text == all or (at != gap and is_in_head != (at < gap)) { continue }
+
+        head = text[..if is_in_head { gap + size } else { gap }]
+        selection = Span(at, at + size)
+        expect_apart(states, [
+          start,
+          Around { head, tail: text[head.size..], selection, is_in_head },
+        ])
+      }
+    }
+  }
 }
