@@ -15,6 +15,8 @@
 9. Keys in an underlined word change nothing outside the stretch that they worked in, wherever I tap.
 10. A collaborator's edit that doesn't clash never drops my input or commits it early, and my keys are still reported where I made them, apart from the limit that README.md gives.
 11. After I give a tracker their whole text, the committed text is exactly that text. No text is refused.
+12. A key that doesn't touch the underline is reported where I made it, whether or not input is waiting, apart from the limits that README.md gives.
+13. Their whole text is taken as one of the smallest edits, and clashes only if all of those do.
 
 ## Other rules that a user would notice
 - A character is what a person sees (a grapheme cluster). So typing an accent onto `e` replaces the `e` with `é`, and is still labeled typing. Such a key changes no other character, and replaces all of a selection.
@@ -35,6 +37,7 @@
 - A tap that moves the underline too has no bearing either, if what's waiting was typed or deleted at the selection.
 - A committed composition that only removes text is labeled as that kind of deletion.
 - If a keyboard commits part of its input and goes on composing the rest, the committed part is an edit of its own.
+- A key that doesn't touch the underline, or a drag that leaves it whole, is an edit of its own at once, with its own label. The input goes on waiting, and a cancel still restores the selection that it began with. A key that's right next to the underline touches it.
 - A correction beside a composition that goes on is an edit of its own, with its own label, and the input goes on waiting.
 - If one report has a key in the underlined word and a correction on one side, it counts as two, with the correction first.
 - A report isn't taken apart if both sides changed, if the underline is new or was empty, if text was only added just before it, or if letters may have crossed its edge. All of it is then committed, unless the underlined input is plainly new.

@@ -24,7 +24,19 @@ internal fn without_composition(
 
   composing = try field.composing
   if not goes_on_beside_change(shown, previous, field.text, composing) { return none }
+  with_piece_restored(committed, shown, previous, field)
+}
 
+// Puts back the committed text that the last report's underline stood in for, and its selection.
+internal fn with_piece_restored(
+  committed: Field,
+  shown: Str,
+  previous: Span,
+  field: Field,
+) -> Field? {
+  proved require previous.is_in(shown)
+
+  composing = try field.composing
   under = around(previous, shown).span_in(committed.text)
   if not under.is_in(committed.text) { return none }
   text = field.text[..composing.start] + under.text_in(committed.text) + field.text[composing.end..]

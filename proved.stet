@@ -5,6 +5,7 @@ import unicode
 
 import ./combined { before_key }
 import ./edits { Edit, Label, Utf16Edit }
+import ./elsewhere { is_elsewhere }
 import ./field { Field, Span }
 import ./keystrokes
 import ./my_word
@@ -181,10 +182,11 @@ pub fn cancel_by_editor(waiting: Tracker) -> Bool {
 }
 
 // Whether the field is composing something in place of part of the text, and that overlaps what was
-// being composed before.
+// being composed before. In repeated text that may be so after a key elsewhere, which is left out.
 spec fn goes_on_composing(field: Field, before: Field, text: Str) -> Bool {
   field.composing is some(span)
     and differs_only_in(span, field.text, text)
+    and not is_elsewhere(before, field)
     and (before.composing is not some(previous)
       or previous.is_empty()
       or (span.start < previous.end
@@ -257,10 +259,12 @@ fn followed(waiting: Tracker, field: Field) -> Edit? {
 }
 
 // The key may come alone, or with a correction, and it may be in a word outside the underline.
+// A drag there counts too.
 fn is_key(before: Field, field: Field) -> Bool {
   field.text != before.text
     and (keystrokes.find(before, field) is not none
       or before_key(before, field) is not none
+      or is_elsewhere(before, field)
       or my_word.by_caret(before, field) is not none)
 }
 

@@ -3,11 +3,12 @@
 import ./combined { before_key, has_same_underline }
 import ./drags
 import ./edits { Edit, Utf16Edit }
+import ./elsewhere { is_elsewhere, with_real_selection }
 import ./field { BadSpan, Field, Span }
 import ./inference { infer }
 import ./keystrokes
 import ./my_word
-import ./partial { without_composition, without_new_text }
+import ./partial { with_piece_restored, without_composition, without_new_text }
 import ./remote {
   Received, ReceivedText, Replacement, Utf16Received, Utf16ReceivedText, clashes, edits_between,
 }
@@ -87,6 +88,11 @@ internal fn Tracker.follow(edit self, take field: Field) -> Edit? {
 
   // Platforms often report one state twice.
   if field == @shown { return none }
+
+  if @key_elsewhere(field) is some(key) {
+    self = key.tracker
+    return infer(key.before, key.after)
+  }
 
   is_tap = @is_tap(field)
   var change: Edit? = none, touched = @touched_in(field)
@@ -263,6 +269,27 @@ fn Tracker.take_in(edit self, theirs: Replacement) -> Span {
   touched = @touched?.beside(theirs, is_before, committed.text, shown.text)
   self = Tracker { committed, shown, before_taps, touched }
   place
+}
+
+// A key or a drag in the committed text, and the tracker that it leaves.
+data Key { before: Field, after: Field, tracker: Tracker }
+
+fn Tracker.key_elsewhere(self, field: Field) -> Key? {
+  if not is_elsewhere(@shown, field) or @is_back_at_start(field) { return none }
+
+  previous = try @shown.composing
+  settled = try with_piece_restored(@committed, @shown.text, previous, field)
+  before_taps = @before_taps.shifted((try field.composing).start - previous.start)
+  Key {
+    before: try with_real_selection(@committed.text, @shown),
+    after: try with_real_selection(settled.text, field),
+    tracker: Tracker {
+      committed: Field.settled(settled.text, next_selection(settled, field)),
+      shown: field,
+      before_taps: if before_taps.is_in(field.text) { before_taps } else { field.selection },
+      touched: @touched?.moved(@shown, field, settled),
+    },
+  }
 }
 
 // Input that stands in for the selection counts even while it happens to be spelled the same.

@@ -89,6 +89,17 @@ fn main() {
   ]
   check("keys in two places", places, :composition, Span(7, repeats))
 
+  // The input is canceled, which leaves just the key.
+  input = Span(0, 1)
+  far_off = [
+    Field(start.text, Span.caret(0)),
+    Field("k{start.text}", Span.caret(1), input),
+    Field("k{start.text}", typed.selection, input),
+    Field("k{typed.text}", Span.caret(repeats + 2), input),
+    typed,
+  ]
+  check("a key away from the input", far_off, :typing, middle)
+
   split = Field("{letters} {letters}", Span.caret(word.end), Span(repeats + 1, word.end))
   joined = Field(start.text, Span.caret(2 * repeats), Span(0, 2 * repeats))
   check("splitting a long word", [joined, split], :correction, Span(0, 2 * repeats))

@@ -30,6 +30,13 @@ test "a cancel takes back my input, and keeps the key elsewhere" {
   expect tracker.cancel() == field("boook he|lo")
 }
 
+test "a key that takes the underline along waits, and one that takes it away joins the commit" {
+  tapped: List<Str> = ["| one book", "<hi|> one book", "<hi> one bo|ok"]
+  expect tracked(tapped + ["hi one <boo|ok>", "hi one boo|ok"])
+    == ["composition: (→hi) one book", "composition: hi one bo(→o)ok"]
+  expect tracked(tapped + ["hi one boo|ok"]) == ["composition: ( one b→hi one bo)ook"]
+}
+
 // What I do in the word `oo` before I tap elsewhere. Each state is a report.
 const compositions: List<List<Text>> = [
   ["<o|o>"],
@@ -69,8 +76,15 @@ fn expect_apart(states: [Text], steps: [Around]) {
   last = words[words.size - 1]
   var tracker = composed(words, steps[0]), before = steps[0].outside(original)
   for step in steps {
+    // In repeated text a key may undo the input, and that's a cancel.
+    report = step.outside(last)
+    if report.text != tracker.shown.text and report.text == tracker.committed.text {
+      expect tracker.update(report) is none
+      return
+    }
+
     after = step.outside(original)
-    expect tracker.update(step.outside(last)) == typist.infer(before, after)
+    expect tracker.update(report) == typist.infer(before, after)
     expect tracker.committed.text == after.text
     before = after
   }

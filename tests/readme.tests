@@ -15,6 +15,10 @@ test "the table of labels in README.md is right" {
   expect inferred("|a b c", "a |c") == "other: a (b →)c"
 }
 
+test "a key away from the underline is a cancel if it brings back the committed text" {
+  expect tracked(["|aa", "<a|>aa", "<a>aa|", "<a>a|", "aa|"]) == []
+}
+
 test "the limits on canceling in README.md are right" {
   expect tracked(["[cat]dog", "<|dog>", "<cat|>dog", "cat|dog"])
     == ["deletion: (cat→)dog", "composition: (→cat)dog"]
