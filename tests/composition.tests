@@ -105,6 +105,11 @@ test "an undo somewhere else is no composition, though the selected word is unde
   expect tracked(["a b <[x]>", "a no |b x"]) == ["other: a (→no )b x"]
 }
 
+test "text that goes in beside a selected word leaves it alone, though it's underlined" {
+  expect tracked(["<[cat]> dog", each("- [cat] dog", "- <[cat]> dog")]) == ["other: (→- )cat dog"]
+  expect tracked(["<[cat]> dog", each("[cat], dog", "<[cat]>, dog")]) == ["other: cat(→,) dog"]
+}
+
 test "part of a composition can be committed while the rest goes on" {
   expect tracked(["|", "<今日はいい|>", "今日は<いい|>", "今日は<良い|>", "今日は良い|"])
     == ["composition: (→今日は)", "composition: 今日は(→良い)"]
