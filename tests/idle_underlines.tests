@@ -57,3 +57,29 @@ test "a change that's clear of an underlined selection is found as if that weren
     }
   }
 }
+
+test "so is a change right beside it, on either side or both, if the word stays selected" {
+  set_time_limit(120s)
+  word = each("x", "a", "a a", "今日")
+  sides = texts_of(["a", " "], 2)
+  for (old_head, old_tail) in [("", ""), ("a ", " a"), ("a", "a")] {
+    start = with_selected(old_head, word, old_tail)
+    for head in sides {
+      for tail in sides {
+        changed = with_selected(head, word, tail)
+        expected = typist.infer(start, changed)
+        var tracker = Tracker(underlined(start, start.selection))
+        expect tracker.update(changed) == expected
+
+        // The underline may stay, unless it then covers all that changed, and so may be new input.
+        if start.text.strip_prefix(head)?.ends_with(tail) == true { continue }
+        tracker = Tracker(underlined(start, start.selection))
+        expect tracker.update(underlined(changed, changed.selection)) == expected
+      }
+    }
+  }
+}
+
+fn with_selected(head: Str, word: Str, tail: Str) -> Field {
+  Field(head + word + tail, Span(head.size, head.size + word.size))
+}
