@@ -31,6 +31,7 @@
 - A drag may take one space away with it, and gain one where it lands, which the new selection may take in. An underline doesn't change it. If the platform reports it in two steps, it's two edits.
 - A selection may be given backward, and a caret may be between the code points of one character.
 - Underlining text that's already there isn't an edit. A change to underlined text, or a backspace that starts the underlining, waits for the commit.
+- A selected word that's underlined holds no input while it stays selected. Text that goes in beside it is reported as if there were no underline, unless the underline grows over it.
 - The stretch that keys worked in runs from the leftmost place that they changed to the rightmost, in whole characters, and counts a key that commits. An edit that would stray outside it becomes exactly that stretch. A suggestion or a correction still covers its whole word.
 - If the text is back as it was before a composition, that's a cancel, wherever the underline is. But input that replaced a selection and is only spelled like it goes on waiting, until I tap.
 - Once a composition's text has changed for the last time, moving the caret or the selection has no bearing on its edit. What I do next is placed by where my selection really is.

@@ -292,10 +292,22 @@ fn Tracker.key_elsewhere(self, field: Field) -> Key? {
   }
 }
 
-// Input that stands in for the selection counts even while it happens to be spelled the same.
-fn Tracker.has_provisional_input(self) -> Bool {
-  @shown.text != @committed.text
-    or (@shown.composing == @committed.selection and not @committed.selection.is_empty())
+// Input that stands in for the selection counts even while it happens to be spelled the same. But
+// there was none if the report leaves that text selected.
+fn Tracker.has_provisional_input(self, field: Field) -> Bool {
+  @shown.text != @committed.text or (@is_selection_underlined() and not @stays_selected(field))
+}
+
+fn Tracker.is_selection_underlined(self) -> Bool {
+  @shown.composing == @committed.selection and not @committed.selection.is_empty()
+}
+
+// Whether nothing was typed over the underlined selection, and the report has it selected still.
+fn Tracker.stays_selected(self, field: Field) -> Bool {
+  @is_selection_underlined()
+    and @shown.text == @committed.text
+    and @shown.selection == @committed.selection
+    and field.selected() == @shown.selected()
 }
 
 // Whether the report only moves the selection. Some keyboards move the underline along with it, and
@@ -327,7 +339,7 @@ fn Tracker.edit_to(self, settled: Field, touched: Touched?) -> Edit? {
   // What's committed just as it was last shown may have been tapped since it was typed.
   ending = if settled == @shown { @as_keyboard_left_it(settled) } else { settled }
   var change = try infer_within(touched, @committed, ending)
-  if @has_provisional_input() and @is_input(change) { change.label = :composition }
+  if @has_provisional_input(settled) and @is_input(change) { change.label = :composition }
   change
 }
 
@@ -373,6 +385,7 @@ fn Tracker.settled_part(self, field: Field, touched: Touched?) -> Field? {
 
   if has_moved_on(@shown, field, composing) { return @shown }
   if around(composing, field.text).fits(@committed.text, field.text) { return none }
+  if composing == field.selection and @stays_selected(field) { return field }
   without_new_text(
     @committed,
     @shown.text,
@@ -407,7 +420,7 @@ fn has_moved_on(shown: Field, field: Field, composing: Span) -> Bool {
 // This puts it back where the composition ended.
 fn Tracker.as_keyboard_left_it(self, field: Field) -> Field {
   composing = @shown.composing else return field
-  if not @has_provisional_input() { return field }
+  if not @has_provisional_input(field) { return field }
 
   if @as_last_edited(field) is some(edited) { return edited }
 
