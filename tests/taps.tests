@@ -94,6 +94,12 @@ test "deleting and then typing in one place rewrites nothing else" {
   expect at_commit(["<ca[r]t>", "<ca|t>", "<c|t>", "c|t"]) == "deletion: c(ar→)t"
 }
 
+test "keys that only remove text are labeled as a deletion" {
+  expect at_commit(["a ca[t] x", "a <ca[t]> x", "a <ca|> x", "a <c|> x", "a | x"])
+    == "deletion: a (cat→) x"
+  expect at_commit(["so I <|go>", "so <I|go>", "so <|go>", "so  <|go>"]) == "deletion: so (I→) go"
+}
+
 test "an edit that spans several places doesn't slide off them" {
   expect at_commit(["<|ooo> o", "<|oo> o", "<o|o> o", "<o|> o", "<o|o>", "o|o"])
     == "composition: (ooo →o)o"
