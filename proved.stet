@@ -366,7 +366,8 @@ fn with_step(stretch: Splice?, step: Step, before: Field) -> Splice? {
 
 // Presses keys and taps in an underlined word, in any order. The last step takes the underline
 // away, or is a tap on another word. Returns whether there's no edit until then, and then one that
-// leaves alone every character outside the stretch that the keys worked in.
+// leaves alone every character outside the stretch that the keys worked in. If that edit only
+// removes text, it has to be labeled as a kind of deletion.
 pub fn press_keys_and_tap(underlined: Field, steps: [Step], last: Step) -> Bool {
   proved require underlined.composing is not none
   proved require every at, step in steps {
@@ -405,6 +406,7 @@ pub fn press_keys_and_tap(underlined: Field, steps: [Step], last: Step) -> Bool 
   tracker.committed.text == last.field.text
     and change.at == change.removed.start
     and characters.span_in(underlined.text).covers(change.removed)
+    and (not change.inserted.is_empty() or change.label is :backspace | :forward_delete | :deletion)
 }
 
 spec fn field_before(at: Int, steps: [Step], first: Field) -> Field {

@@ -1,6 +1,7 @@
-import typist { Tracker }
+import typist { Field, Span, Tracker }
 
 import ./notation { field, tracked }
+import ./samples { selections }
 
 test "without a composition, every change is reported at once" {
   expect tracked(["aa|", "a|a", "aa|a", "a|a"]) == ["typing: a(→a)a", "backspace: a(a→)a"]
@@ -66,6 +67,23 @@ test "after keys that undo one another, the next is placed by the real caret" {
 
 test "if a canceled composition cost the selected text, just that loss is reported" {
   expect tracked(["a[bc]d", "a<k|>d", "a|d"]) == ["deletion: a(bc→)d"]
+}
+
+test "any conversion that only removes text is labeled as a deletion" {
+  word = each("cats", "a a", "今日は")
+  for removed in selections(word) {
+    rest = word[..removed.start] + word[removed.end..]
+    for was in selections(word) {
+      for now in selections(rest) {
+        var tracker = Tracker(Field(word, was, Span(0, word.size)))
+        expect tracker.update(Field(rest, now, Span(0, rest.size))) is none
+        change = tracker.update(Field(rest, now)) else continue
+        if change.inserted.is_empty() {
+          expect change.label is :backspace | :forward_delete | :deletion
+        }
+      }
+    }
+  }
 }
 
 test "the editor can cancel a composition, and get the selected text back" {

@@ -68,6 +68,9 @@ fn expect_within_stretch(edit tracker: Tracker, word: Word, field: Field) {
   stretch = word.stretch(old_text, others)
   expect change.at == change.removed.start
   expect stretch.start <= change.removed.start and change.removed.end <= stretch.end
+  if change.inserted.is_empty() {
+    expect change.label is :backspace | :forward_delete | :deletion
+  }
 }
 
 // Commits after each action in turn: by that action, by a report of its own, and by a tap
