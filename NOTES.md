@@ -36,7 +36,7 @@
 - If the text is back as it was before a composition, that's a cancel, wherever the underline is. But input that replaced a selection and is only spelled like it goes on waiting, until I tap.
 - Once a composition's text has changed for the last time, moving the caret or the selection has no bearing on its edit. What I do next is placed by where my selection really is.
 - A tap that moves the underline too has no bearing either, if what's waiting was typed or deleted at the selection.
-- A committed composition that only removes text is labeled as that kind of deletion.
+- A committed composition that only removes text is labeled as a kind of deletion, by the selection that it began with. An undo that removes text outside the underline keeps its own label.
 - If a keyboard commits part of its input and goes on composing the rest, the committed part is an edit of its own.
 - A key that doesn't touch the underline, or a drag that leaves it whole, is an edit of its own at once, with its own label. The input goes on waiting, and a cancel still restores the selection that it began with. A key that's right next to the underline touches it.
 - A correction beside a composition that goes on is an edit of its own, with its own label, and the input goes on waiting.

@@ -6,7 +6,7 @@ import ./edits { Edit, Utf16Edit }
 import ./elsewhere { is_elsewhere, with_real_selection }
 import ./field { BadSpan, Field, Span }
 import ./inference { infer }
-import ./keystrokes
+import ./keystrokes { deletion_label }
 import ./my_word
 import ./partial { with_piece_restored, without_composition, without_new_text }
 import ./remote {
@@ -339,13 +339,29 @@ fn Tracker.edit_to(self, settled: Field, touched: Touched?) -> Edit? {
   // What's committed just as it was last shown may have been tapped since it was typed.
   ending = if settled == @shown { @as_keyboard_left_it(settled) } else { settled }
   var change = try infer_within(touched, @committed, ending)
-  if @has_provisional_input(settled) and @is_input(change) { change.label = :composition }
+  if not change.inserted.is_empty() {
+    if @has_provisional_input(settled) and @is_input(change) { change.label = :composition }
+  } else if change.label is not (:backspace | :forward_delete | :deletion) {
+    is_composed = touched is not none or @ends_composition(settled)
+    if is_composed {
+      change.label = deletion_label(change.removed, @committed.selection)
+    }
+  }
+
   change
+}
+
+// Whether what was waiting accounts for the change, alone or with one more key. An undo doesn't.
+fn Tracker.ends_composition(self, settled: Field) -> Bool {
+  underline = @shown.composing else return false
+  @shown.text != @committed.text
+    and (around(underline, @shown.text).fits(@shown.text, settled.text)
+      or keystrokes.find(@shown, settled) is not none)
 }
 
 // Whether the edit puts in what was being composed. A correction or an undo may be somewhere else.
 fn Tracker.is_input(self, change: Edit) -> Bool {
-  if change.inserted.is_empty() or change.label == :drag { return false }
+  if change.label == :drag { return false }
   change.label is not (:correction | :other)
     or (@under_composition() is some(span) and span.touches(change.removed))
 }

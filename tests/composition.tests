@@ -69,6 +69,12 @@ test "if a canceled composition cost the selected text, just that loss is report
   expect tracked(["a[bc]d", "a<k|>d", "a|d"]) == ["deletion: a(bc→)d"]
 }
 
+test "a conversion and a key that only remove text are a deletion, and an undo isn't" {
+  converted: List<Str> = ["x ab|", "x <ab|>", "x <b|>", "x <|b>"]
+  expect tracked(converted + ["x|b"]) == ["deletion: x( a→)b"]
+  expect tracked(["a b c|", "a b <ck|>", "|a c"]) == ["other: a( b→) c"]
+}
+
 test "any conversion that only removes text is labeled as a deletion" {
   word = each("cats", "a a", "今日は")
   for removed in selections(word) {
