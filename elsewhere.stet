@@ -2,7 +2,7 @@
 // placed by the real selections, and whatever is waiting goes on waiting.
 
 import ./drags
-import ./field { Field, Span }
+import ./field { Field, Span, is_in_range }
 import ./keystrokes
 
 // Whether the report is a key that doesn't touch the underline, or a drag that leaves it whole.
@@ -24,6 +24,9 @@ internal fn is_elsewhere(shown: Field, field: Field) -> Bool {
 
 // Whether the underline has stayed with its text, while one span was removed and the other added.
 fn carries(removed: Span, added: Span, previous: Span, composing: Span) -> Bool {
+  proved require is_in_range(removed) and is_in_range(added)
+  proved require is_in_range(previous) and is_in_range(composing)
+
   is_before = removed.end <= previous.start
   if not is_before and removed.start < previous.end { return false }
 

@@ -37,6 +37,10 @@ internal fn Span.is_in(self, text: Str) -> Bool {
   0 <= @start <= @end <= text.size and text.is_boundary(@start) and text.is_boundary(@end)
 }
 
+internal fn is_in_range(span: Span) -> Bool {
+  0 <= span.start <= span.end and Size.of(span.end) is not none
+}
+
 // A span reached outside its text, or one of its ends was in the middle of a code point.
 pub data BadSpan { span: Span }
 

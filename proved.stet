@@ -10,7 +10,7 @@ import ./field { Field, Span }
 import ./keystrokes
 import ./my_word
 import ./splices { Splice }
-import ./tracker { Tracker, differs_only_in }
+import ./tracker { Tracker, differs_only_in, steps_ignore_taps }
 import ./typist { infer }
 
 pub proof fn an_edit_gives_exactly_the_new_text(old_field: Field, new_field: Field) {
@@ -242,6 +242,7 @@ pub fn taps_change_no_edit(waiting: Tracker, taps: [Field], next: Field) -> Bool
   if is_key(tapped.shown, next) or is_key(waiting.shown, next) { return true }
 
   // With no key in it, the report isn't taken apart.
+  proof steps_ignore_taps(tapped, waiting, next)
   prove followed(tapped, next) == followed(waiting, next)
   updated(tapped, next) == updated(waiting, next)
 }

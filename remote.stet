@@ -1,7 +1,7 @@
 // A collaborator's edit, and where it leaves my selection and my composition.
 
 import ./edits { Edit, Utf16Edit }
-import ./field { BadSpan, Field, Span, Utf16Field }
+import ./field { BadSpan, Field, Span, Utf16Field, is_in_range }
 import ./splices { Splice, smallest }
 
 // What an editor has to do about a collaborator's edit.
@@ -93,10 +93,6 @@ internal fn clashes(change: Edit, piece: Span) -> Bool {
 
 // One stretch of a text that they replaced. A drag is two of these.
 internal data Replacement { removed: Span, inserted: Str } where is_in_range(removed)
-
-fn is_in_range(span: Span) -> Bool {
-  0 <= span.start <= span.end and Size.of(span.end) is not none
-}
 
 internal fn Replacement.made_in(self, text: Str) -> Text {
   proved require @removed.is_in(text)

@@ -1,5 +1,7 @@
 // Follows a field through time, and holds back what a keyboard is still composing.
 
+part proofs/tracker
+
 import ./combined { before_key, has_same_underline }
 import ./drags
 import ./edits { Edit, Utf16Edit }
@@ -101,7 +103,7 @@ internal fn Tracker.follow(edit self, take field: Field) -> Edit? {
     touched = @touched?.moved(@shown, field, settled) else Touched.by_one_key(settled, field)
     @committed = settled
   } else if @settled_part(field, touched) is some(settled) {
-    change = @edit_to(settled, @keys_behind(settled, field, touched))
+    change = @edit_to(settled, field, @keys_behind(settled, field, touched))
     @committed = Field.settled(settled.text, next_selection(settled, field))
     held_back = if touched is none { none } else { Touched.held_back(settled, field) }
     touched = Touched.by_one_key(@committed, field) else held_back
@@ -335,14 +337,14 @@ fn Tracker.keys_behind(self, settled: Field, field: Field, touched: Touched?) ->
   if settled.text == field.text { touched } else { touched?.widened(@committed, field) }
 }
 
-fn Tracker.edit_to(self, settled: Field, touched: Touched?) -> Edit? {
+fn Tracker.edit_to(self, settled: Field, field: Field, touched: Touched?) -> Edit? {
   // What's committed just as it was last shown may have been tapped since it was typed.
   ending = if settled == @shown { @as_keyboard_left_it(settled) } else { settled }
   var change = try infer_within(touched, @committed, ending)
   if not change.inserted.is_empty() {
     if @has_provisional_input(settled) and @is_input(change) { change.label = :composition }
   } else if change.label is not (:backspace | :forward_delete | :deletion) {
-    is_composed = touched is not none or @ends_composition(settled)
+    is_composed = touched is not none or @ends_composition(settled, field)
     if is_composed {
       change.label = deletion_label(change.removed, @committed.selection)
     }
@@ -352,11 +354,11 @@ fn Tracker.edit_to(self, settled: Field, touched: Touched?) -> Edit? {
 }
 
 // Whether what was waiting accounts for the change, alone or with one more key. An undo doesn't.
-fn Tracker.ends_composition(self, settled: Field) -> Bool {
+fn Tracker.ends_composition(self, settled: Field, field: Field) -> Bool {
   underline = @shown.composing else return false
   @shown.text != @committed.text
     and (around(underline, @shown.text).fits(@shown.text, settled.text)
-      or keystrokes.find(@shown, settled) is not none)
+      or Touched.by_one_key(@shown, field) is not none)
 }
 
 // Whether the edit puts in what was being composed. A correction or an undo may be somewhere else.
