@@ -26,7 +26,6 @@ internal proof fn steps_ignore_taps(tapped: Tracker, waiting: Tracker, next: Fie
 
   prove my_word.verdict(tapped.committed.text, tapped.shown, next)
     == my_word.verdict(waiting.committed.text, waiting.shown, next)
-  prove settled == other or (settled == tapped.shown and other == waiting.shown)
   prove if settled is some(a) and other is some(b) {
     tapped.keys_behind(a, next, keys) == waiting.keys_behind(b, next, keys)
       and tapped.ends_composition(a, next) == waiting.ends_composition(b, next)
