@@ -1,4 +1,5 @@
 # Reviews
+Each review describes the commit that it names. A later ticket dealt with the bugs in both, and with the ties in a collaborator's whole text. README.md gives the limits that remain.
 
 ## 2027-01-07, of c653d7b
 `|` is the caret, `[…]` is selected, and `<…>` is being composed. A tracker starts on the first state, and is given the others in turn. Positions count bytes from 0.

@@ -273,16 +273,17 @@ fn Tracker.take_in(edit self, theirs: Replacement) -> Span {
   place
 }
 
-// A key or a drag in the committed text, and the tracker that it leaves.
-data Key { before: Field, after: Field, tracker: Tracker }
+// The committed text before and after a key or a drag away from the underline, each with the real
+// selection, and the tracker that it leaves.
+data KeyElsewhere { before: Field, after: Field, tracker: Tracker }
 
-fn Tracker.key_elsewhere(self, field: Field) -> Key? {
+fn Tracker.key_elsewhere(self, field: Field) -> KeyElsewhere? {
   if not is_elsewhere(@shown, field) or @is_back_at_start(field) { return none }
 
   previous = try @shown.composing
   settled = try with_piece_restored(@committed, @shown.text, previous, field)
   before_taps = @before_taps.shifted((try field.composing).start - previous.start)
-  Key {
+  KeyElsewhere {
     before: try with_real_selection(@committed.text, @shown),
     after: try with_real_selection(settled.text, field),
     tracker: Tracker {
