@@ -43,7 +43,7 @@
 - A correction beside a composition that goes on is an edit of its own, with its own label, and the input goes on waiting.
 - If one report has a key in the underlined word and a correction on one side, it counts as two, with the correction first.
 - A report isn't taken apart if both sides changed, if the underline is new or was empty, if text was only added just before it, or if letters may have crossed its edge. All of it is then committed, unless the underlined input is plainly new.
-- README.md has the rule for a report that changes another word than mine. My word takes in the rest of a word that's only partly underlined, unless its script has no spaces. After a tap outside the underline, both words are mine. Selected letters that weren't underlined don't count.
+- README.md has the rule for a report that changes another word than mine. My word takes in the rest of a word that's only partly underlined, unless its script has no spaces. After a tap outside the underline, both words are mine. Selected letters that weren't underlined don't count, and nor does a report that one key explains.
 - That rule's exception needs my word itself before the space, or joined to the word before it. So `thx u|`, `thank you <u|>` is all committed. It doesn't cover a character that was underlined already, or one that may be the start of an old word, as in `tge to| the`, `the to <t|>he`.
 - Where that rule says nothing, an underlined word is compared with the old word in its place, and not with one that a correction spells elsewhere. If it may hold letters of that word, or of one that a key joined to it, all of the report is committed.
 - If a word is split, and the half that stays underlined may hold old text, all of it is committed. Input that's reported early is better than text that's lost.

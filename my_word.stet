@@ -6,6 +6,7 @@ import unicode
 
 import ./corrections { is_letter_part, is_spaced_letter }
 import ./field { Field, Span }
+import ./keystrokes
 import ./letters { have_char_in_common, leading_word }
 import ./splices { around, is_one_character }
 
@@ -15,6 +16,9 @@ internal type Verdict = commit | wait
 // Returns none if the rule says nothing about this report. After a tap outside the underline I have
 // two words, and old letters may come from either.
 internal fn verdict(committed: Str, shown: Field, field: Field) -> Verdict? {
+  // If one key explains it all, then nothing was corrected, and the selections show what's new.
+  if field.text != shown.text and keystrokes.find(shown, field) is not none { return none }
+
   at_caret = by_caret(shown, field)
   if at_caret == :commit { return at_caret }
   underline = shown.composing else return at_caret

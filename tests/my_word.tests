@@ -2,7 +2,7 @@
 
 import typist { Field, Span, Tracker }
 
-import ./notation { committed_after, field, reported, waiting }
+import ./notation { committed_after, field, reported, tracked, waiting }
 import ./samples { code_point_breaks, has_in_order }
 
 test "a report is all committed if its underlined text shares a letter with my word" {
@@ -48,6 +48,11 @@ test "the exception doesn't take an old letter for new input" {
     ("an| a alot", "an <a|> a lot"),
   )
   expect committed_after([start, both]) == field(both).text
+}
+
+test "a key over a selection corrects nothing, though it changes another word" {
+  expect tracked(["oo[o  <o]o>", "oo <|o>", "oo |o"]) == ["typing: oo(o  o→ )o"]
+  expect tracked(["[to <o]>", "a <o|>", "a |"]) == ["replacement: (to o→a )"]
 }
 
 table Correction | wrong: Str | right: Str {
