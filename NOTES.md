@@ -1,9 +1,5 @@
 # Notes
 
-## Open questions about the spec
-- **Should the exception for one character after my word come before taking a report apart?** It doesn't now, since it's an exception to the rule for reports that aren't taken apart. So `ko <to|>`, `không to <t|>` is read as a backspace and a correction to `không to`, and a cancel leaves `không to to`. The other order would delete the old `y` in `thx <you|>`, `thank you <y|>`.
-- **Are the two limits on rule 12 acceptable?** The ticket names neither, but an older rule decides each. If a key elsewhere also takes the underline away, rule 6 needs both changes at once, and a report gives one edit, so it spans them. Reporting them apart would need `update` to return several. And a key that brings back the committed text looks just like a cancel, so by rule 5 it gives no edit.
-
 ## Rules that must always hold
 1. Applying the edit to the old text gives exactly the new text, and there's no edit if the text is the same.
 2. An inferred edit never splits a character, in the old text or in the new. That includes the one that's worked out from a collaborator's whole text.
