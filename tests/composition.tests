@@ -134,6 +134,10 @@ test "text that goes in beside a selected word leaves it alone, though it's unde
   expect tracked(["<[cat]> dog", each("[cat], dog", "<[cat]>, dog")]) == ["other: cat(→,) dog"]
 }
 
+test "text that goes in on both sides of a selected word is one edit that spans it" {
+  expect tracked(["x <[word]> y", "x **[word]** y"]) == ["other: x (word→**word**) y"]
+}
+
 test "part of a composition can be committed while the rest goes on" {
   expect tracked(["|", "<今日はいい|>", "今日は<いい|>", "今日は<良い|>", "今日は良い|"])
     == ["composition: (→今日は)", "composition: 今日は(→良い)"]

@@ -40,6 +40,14 @@ test "text without spaces isn't one long word" {
   expect inferred("안녕ㅎ|", "안녕하|") == "correction: 안녕(ㅎ→하)"
 }
 
+test "a Korean correction covers only the syllables that changed" {
+  expect inferred("안녕하새요 |", "안녕하세요 |") == "correction: 안녕하(새→세)요 "
+}
+
+test "an apostrophe is part of a word, even as a quotation mark" {
+  expect inferred("I said 'teh' |", "I said 'the' |") == "correction: I said ('teh'→'the') "
+}
+
 test "an emoji beside a word isn't part of it" {
   expect inferred("❤️teh |", "❤️the |") == "correction: ❤️(teh→the) "
   expect inferred("teh1️⃣ |", "the1️⃣ |") == "correction: (teh→the)1️⃣ "

@@ -32,6 +32,11 @@ test "earlier keys go on waiting too, and the correction may be after the word" 
     == ["correction: book (teh→the)", "composition: bo(→oo)ok the"]
 }
 
+test "a correction in the report that commits my input is one edit with it" {
+  expect tracked(["teh big ca|t", "teh big <ca|t>", "teh big <car|t>", "the big car|t"])
+    == ["composition: t(eh big ca→he big car)t"]
+}
+
 // Whether the editor has all of the last state's text.
 fn is_all_committed(states: [Str]) -> Bool {
   var tracker = Tracker(field(states[0]))

@@ -32,6 +32,10 @@ test "a space that goes missing beside the selection isn't a drag" {
   expect inferred("1 + [2] + 3", "1 +[2] + 3") == "other: 1 +( →)2 + 3"
 }
 
+test "a word that gains a space on both sides isn't a drag" {
+  expect inferred("[one] two three", "two three one |") == "other: (one two three→two three one )"
+}
+
 test "a move that would split a character isn't reported as a drag" {
   expect inferred("[x] \r\n", " \r[x]\n") == "other: (x \r\n→ \rx\n)"
   expect inferred("🇩[x]🇪y", "🇩🇪y[x]") == "other: (🇩x🇪y→🇩🇪yx)"

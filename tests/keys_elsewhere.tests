@@ -1,8 +1,8 @@
 // Keys and drags away from an underline that stays.
 
-import typist { Field, Span, Tracker }
+import typist { Field, Received, Span, Tracker }
 
-import ./notation { field, reported, tracked, waiting }
+import ./notation { field, replacing, reported, tracked, waiting }
 import ./samples { picked, selections, texts_of }
 
 test "a key elsewhere is reported where I made it, and my input goes on waiting" {
@@ -35,6 +35,18 @@ test "a key that takes the underline along waits, and one that takes it away joi
   expect tracked(tapped + ["hi one <boo|ok>", "hi one boo|ok"])
     == ["composition: (→hi) one book", "composition: hi one bo(→o)ok"]
   expect tracked(tapped + ["hi one boo|ok"]) == ["composition: ( one b→hi one bo)ook"]
+}
+
+test "their edit may come between a key elsewhere and the commit" {
+  var tracker = waiting(["| one book", "<hi|> one book", "<hi> one bo|ok"])
+  expect reported(edit tracker, "<hi> one boo|ok") == "typing:  one bo(→o)ok"
+  expect tracker.receive(replacing(1, 4, "my")) == Received {
+    field: field("<hi> my boo|ok"),
+    patch: replacing(3, 6, "my"),
+    dropped_input: false,
+  }
+
+  expect reported(edit tracker, "hi my boo|ok") == "composition: (→hi) my boook"
 }
 
 // What I do in the word `oo` before I tap elsewhere. Each state is a report.

@@ -33,6 +33,15 @@ test "one underlined character after my word and a space goes on waiting" {
   expect tracker.cancel() == field(kept)
 }
 
+test "a no-break space is a space for that exception, and a line end isn't" {
+  expect tracked(["tge to|", "the to\u{a0}<t|>"]) == ["other: t(ge to→he to\u{a0})"]
+  expect committed_after(["tge to|", "the to\n<t|>"]) == "the to\nt"
+}
+
+test "my word takes in the rest of a Korean word that's partly underlined" {
+  expect tracked(["ㄱㅅ 다<음|>", "감사합니다 <다으|>"]) == ["other: (ㄱㅅ 다음→감사합니다 다으)"]
+}
+
 test "my word may be partly underlined or selected, or be outside the underline" {
   expect committed_after([each("ko ng<u|>", "ko ng[u]"), "không <ngủ|>"]) == "không ngủ"
   expect committed_after(["| ko ngu", "<hi|> ko ngu", "<hi> ko ngu|", "hi không <ngủ|>"])

@@ -34,6 +34,18 @@ test "the limits on keeping committed text in README.md are right" {
   expect tracked(["cats <|un>", "cat <s|un>"]) == ["correction: (cats→cat) un"]
 }
 
+test "taking a report apart comes before the exception for one character after my word" {
+  var tracker = waiting(["ko <to|>"])
+  expect tracker.update(field("không to <t|>")) is not none
+  expect tracker.committed.text == "không to to"
+  expect tracker.cancel() == field("không to to|")
+}
+
+test "in text without spaces, a letter that a correction supplies may be taken for new" {
+  expect committed_after(["母、は<い|>", "はは、<は|>"]) == "はは、"
+  expect committed_after(["よろ<くま|>", "よろしくお願いします<くまん|>"]) == "よろしくお願いします"
+}
+
 test "the example of a collaborator's edit in README.md is right" {
   var tracker = Tracker(Field.from_utf16("I like .", Span.caret(7)))
   _ = tracker.update(Field.from_utf16("I like ねこ.", Span.caret(9), composing: Span(7, 9)))

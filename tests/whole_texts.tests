@@ -99,6 +99,12 @@ test "their word stays out of my selection" {
   expect_patch(edit at_start, "tall two three", before, "tall [two] three", before)
 }
 
+test "their deletion stays out of my selection" {
+  var tracker = waiting(["one ten [two]"])
+  change = replacing(3, 7, "")
+  expect_patch(edit tracker, "one two", change, "one [two]", change)
+}
+
 test "their list item isn't joined to my input" {
   var tracker = waiting(["- one\n- |", "- one\n- <new|>"])
   expect tracker.receive_text("- one\n- two\n- ")?.received.field == field("- one\n- two\n- <new|>")
