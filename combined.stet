@@ -2,14 +2,11 @@
 
 import unicode
 
-import ./corrections { is_letter_part }
 import ./field { Field, Span }
 import ./keystrokes
-import ./letters {
-  first_char, has_lost_letter, have_char_in_common, leading_letters, leading_word, lost_letters,
-  reversed,
-}
+import ./letters { first_char, has_lost_letter, have_char_in_common, lost_letters, reversed }
 import ./splices { Splice, around, difference, is_one_character }
+import ./words { is_any_letter, is_spaced_except_korean, leading_word }
 
 // Returns what would have been reported between the correction and the key, or none if the report
 // isn't those two things.
@@ -98,8 +95,10 @@ fn may_have_crossed(edge: Edge, other: Edge) -> Bool {
   if edge.keyed.is_empty() { return false }
 
   // If the word goes on past the underline, and that part has changed, it may hold anything.
-  rest_of_word = leading_letters(other.outside)
-  if not rest_of_word.is_empty() and rest_of_word != leading_letters(edge.outside) { return true }
+  rest = leading_word(other.outside, is_spaced_except_korean)
+  if not rest.is_empty() and rest != leading_word(edge.outside, is_spaced_except_korean) {
+    return true
+  }
 
   (_, gained) = difference(edge.outside, other.outside)
   if not have_char_in_common(edge.keyed, gained) { return false }
@@ -110,10 +109,10 @@ fn may_have_crossed(edge: Edge, other: Edge) -> Bool {
     or other.outside.count(neighbor) > edge.outside.count(neighbor)
 
   // Several characters may be a word that was corrected as it crossed.
-  nearest = first_word(other.outside)
+  nearest = up_to_space(other.outside)
   if not is_one_character(edge.keyed)
       and not edge.is_selected
-      and nearest != first_word(edge.outside)
+      and nearest != up_to_space(edge.outside)
       and have_char_in_common(edge.keyed, nearest) {
     return has_moved or other.outside.size - edge.outside.size >= edge.keyed.size
   }
@@ -128,16 +127,17 @@ fn may_have_crossed(edge: Edge, other: Edge) -> Bool {
 // Whether what seems typed is the whole of the next word, which a key has joined to this one. A
 // shortcut further off may have made up for the space that went, and even for the word.
 fn has_joined(was: Edge, now: Edge) -> Bool {
-  (neighbor, beyond) = unicode.split_prefix_where(was.outside.trim_start(), is_letter_part)
+  (neighbor, beyond) = unicode.split_prefix_where(was.outside.trim_start(), is_any_letter)
   is_neighbor = not neighbor.is_empty() and now.keyed == neighbor and now.inside.is_empty()
   if not is_neighbor or now.outside.ends_with(beyond) { return false }
 
-  neighbor != leading_word(now.outside.trim_start())
+  neighbor != leading_word(now.outside.trim_start(), is_any_letter)
     or has_lost_letter(neighbor, was.outside, now.outside)
     or (not is_one_character(neighbor) and not lost_letters(was.outside, now.outside).is_empty())
 }
 
-fn first_word(text: Str) -> Str { text.trim_start().cut(' ').0 }
+// This isn't a word, since it takes in punctuation too. Leading spaces are skipped.
+fn up_to_space(text: Str) -> Str { text.trim_start().cut(' ').0 }
 
 // Whether the text starts with the letters, or has them between a new separator and the old one.
 fn is_first_in(text: Str, letters: Str, separator: Str) -> Bool {

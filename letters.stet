@@ -2,7 +2,7 @@
 
 import unicode
 
-import ./corrections { is_letter_part, is_word_part }
+import ./words { is_spaced_except_korean, words_of }
 
 internal fn have_char_in_common(text: Str, other: Str) -> Bool {
   chars = Set.of(text.char_list())
@@ -23,16 +23,14 @@ fn folded(text: Str) -> List<Char> { text.char_list().map(char => unicode.fold_c
 
 // Whether the input is much like a word that the new text is short of.
 internal fn is_like_lost_word(input: Str, old_text: Str, new_text: Str) -> Bool {
-  lost(words(old_text), words(new_text)).any(word => is_like(word, input))
+  old_words = words_of(old_text, is_spaced_except_korean)
+  new_words = words_of(new_text, is_spaced_except_korean)
+  lost(old_words, new_words).any(word => is_like(word, input))
 }
 
 internal fn is_like(word: Str, other: Str) -> Bool {
   shared = word.common_prefix(other).size + word.common_suffix(other).size
   2 * shared >= max(word.size, other.size)
-}
-
-fn words(text: Str) -> List<Text> {
-  unicode.split_where(text, char => not is_word_part(char)).map(word => copy word)
 }
 
 // Returns the old items that are left over once each new one is paired with its equal.
@@ -45,18 +43,6 @@ fn lost<T: Key + Copy>(old_items: [T], new_items: [T]) -> List<T> {
   }
 
   missing
-}
-
-internal fn leading_letters(text: Str) -> Str { unicode.split_prefix_where(text, is_word_part).0 }
-
-// The same, in any script.
-internal fn leading_word(text: Str) -> Str { unicode.split_prefix_where(text, is_letter_part).0 }
-
-// Cuts the text at both ends of its last word.
-internal fn last_word(text: Str) -> (Str, Str, Str) {
-  (rest, separator) = unicode.split_suffix_where(text, char => not is_word_part(char))
-  (head, word) = unicode.split_suffix_where(rest, is_word_part)
-  (head, word, separator)
 }
 
 // It's empty if the text is.

@@ -4,11 +4,11 @@
 
 import unicode
 
-import ./corrections { is_letter_part, is_spaced_letter }
 import ./field { Field, Span }
 import ./keystrokes
-import ./letters { have_char_in_common, leading_word }
+import ./letters { have_char_in_common }
 import ./splices { around, is_one_character }
+import ./words { is_any_letter, is_spaced_letter, leading_word, trailing_word, word_around }
 
 // Whether the underlined text is committed with the rest of the report, or waits as new input.
 internal type Verdict = commit | wait
@@ -29,7 +29,7 @@ internal fn verdict(committed: Str, shown: Field, field: Field) -> Verdict? {
 fn by_underline(committed: Str, shown: Str, underline: Span, field: Field) -> Verdict? {
   proved require underline.is_in(shown)
 
-  word = widened(underline, shown, is_spaced_letter)
+  word = word_around(underline, shown, is_spaced_letter)
   piece = around(word, shown).span_in(committed)
   by_word(word, try committed.slice(piece.start, piece.end), shown, underline, field)
 }
@@ -39,7 +39,7 @@ internal fn by_caret(shown: Field, field: Field) -> Verdict? {
   selection = shown.selection
   if shown.composing is some(underline) and underline.touches(selection) { return none }
 
-  word = widened(selection, shown.text, is_letter_part)
+  word = word_around(selection, shown.text, is_any_letter)
   old_letters = shown.text[word.start..selection.start] + shown.text[selection.end..word.end]
   by_word(word, old_letters, shown.text, shown.composing, field)
 }
@@ -58,15 +58,6 @@ fn by_word(word: Span, old_letters: Str, shown: Str, previous: Span?, field: Fie
   if have_char_in_common(old_letters, underlined) { :commit } else { none }
 }
 
-fn widened(span: Span, text: Str, is_part: fn(Char) -> Bool) -> Span {
-  proved require span.is_in(text)
-  claim result.is_in(text) and result.covers(span)
-
-  head = unicode.split_suffix_where(text[..span.start], is_part).0
-  tail = unicode.split_prefix_where(text[span.end..], is_part).1
-  Span(head.size, text.size - tail.size)
-}
-
 // Whether the underline is on one new character, after all of my word and a space.
 fn is_input_after(word: Span, old_text: Str, composing: Span, text: Str) -> Bool {
   proved require word.is_in(old_text) and composing.is_in(text)
@@ -77,7 +68,7 @@ fn is_input_after(word: Span, old_text: Str, composing: Span, text: Str) -> Bool
 
   // The `u` of `you` isn't my word `u`. But my word may have been joined to the one before.
   before = head.strip_suffix(word.text_in(old_text)) else return false
-  joined = unicode.split_suffix_where(before, is_spaced_letter).1
+  joined = trailing_word(before, is_spaced_letter)
   if not old_text[..word.start].trim_end().ends_with(joined) { return false }
 
   not may_start_old_word(input, old_text[word.end..], text[composing.end..])
@@ -88,8 +79,8 @@ fn is_input_after(word: Span, old_text: Str, composing: Span, text: Str) -> Bool
 fn may_start_old_word(input: Str, old_tail: Str, tail: Str) -> Bool {
   if tail.trim_start() == old_tail.trim_start() { return false }
 
-  next = leading_word(old_tail.trim_start())
-  not leading_word(tail).is_empty()
+  next = leading_word(old_tail.trim_start(), is_any_letter)
+  not leading_word(tail, is_any_letter).is_empty()
     or next == input
     or (next.starts_with(input) and not tail.trim_start().starts_with(input))
 }

@@ -1,16 +1,16 @@
 // Reports that change text outside their underline. That much is committed, and the rest goes on
 // being composed.
 
-import ./corrections { is_word }
 import ./edits { without }
 import ./field { Field, Span }
 import ./letters {
-  has_lost_letter, have_char_in_common, is_like_lost_word, last_character, last_word, lost_letters,
+  has_lost_letter, have_char_in_common, is_like_lost_word, last_character, lost_letters,
 }
 import ./my_word { Verdict }
 import ./rewritten { Place, takes_from_old_word }
 import ./splices { around, difference, is_one_character }
 import ./touched { Touched, infer_within }
+import ./words { is_spaced_except_korean, is_word, last_word }
 
 // Handles a change on one side of a composition that goes on, such as a correction of an earlier
 // word. Returns the field with the committed text back in place of what's being composed.
@@ -65,7 +65,8 @@ fn goes_on_beside_change(old_text: Str, previous: Span, new_text: Str, composing
     and new_input.strip_prefix(old_input) is some(added)
     and not new_head.starts_with(old_head)
     and not has_lost_letter(added, old_head, new_head)
-    and not (has_grown and new_input == last_word(old_head).1 + old_input)
+    and not (has_grown
+      and new_input == last_word(old_head, is_spaced_except_korean).word + old_input)
 }
 
 // Takes out whatever is both new and being composed. The rest of that span was there before.
@@ -136,7 +137,7 @@ fn may_be_old(span: Span, word: Span, new_text: Str, old_text: Str) -> Bool {
   (taken, put) = difference(old_text, rest)
   if has_lost_letter(input, taken, put) { return true }
 
-  is_next_word = span == word and is_word(taken.trim_end())
+  is_next_word = span == word and is_word(taken.trim_end(), is_spaced_except_korean)
   if is_next_word or not have_char_in_common(taken, input) { return false }
 
   // A correction of another word may happen to supply the same letters, so compare words too. If
@@ -156,7 +157,7 @@ fn follows_respelling(span: Span, new_text: Str, old_text: Str) -> Bool {
   (taken, put) = difference(old_head, new_text[..span.start])
   may_be_split =
     (put.is_blank() and not put.is_empty()) or have_char_in_common(last_character(old_head), input)
-  is_word(taken.trim_end())
+  is_word(taken.trim_end(), is_spaced_except_korean)
     and not may_be_split
     and (is_one_character(input) or lost_letters(taken, put).size <= 1)
 }

@@ -4,10 +4,10 @@
 
 import unicode
 
-import ./corrections { is_word, is_word_part }
 import ./field { Field, Span }
-import ./letters { first_char, has_lost_letter, is_like, last_word, leading_letters, lost_letters }
+import ./letters { first_char, has_lost_letter, is_like, lost_letters }
 import ./splices { difference }
+import ./words { is_spaced_except_korean, is_word, last_word, leading_word, word_around }
 
 // A place in a text.
 internal data Place { text: Str, span: Span } where span.is_in(text)
@@ -75,25 +75,27 @@ fn separators_around(place: Place) -> List<Span> {
   Place { text, span } = place
   before = Span(unicode.grapheme_start(text, span.start - 1), span.start)
   after = Span(span.end, span.end + first_char(text[span.end..]).size)
-  [before, after].filter(each_span => not is_word(each_span.text_in(text)))
+  [before, after].filter(each_span => not is_word(each_span.text_in(text), is_spaced_except_korean))
 }
 
 // Whether the underline is on input that was typed after a word, and that word is still before it.
 fn follows_same_word(composing: Span, field: Field, last: Place) -> Bool {
   proved require composing.is_in(field.text)
 
-  (old_head, old_word, _) = last_word(last.text[..last.span.end])
-  (new_head, word, separator) = last_word(field.text[..composing.start])
+  was = last_word(last.text[..last.span.end], is_spaced_except_korean)
+  now = last_word(field.text[..composing.start], is_spaced_except_korean)
   is_typed_after = field.selection == Span.caret(composing.end)
-    and not separator.is_empty()
-    and leading_letters(field.text[composing.end..]) == leading_letters(last.text[last.span.end..])
-  is_typed_after and word == old_word and not may_have_spelled(word, old_head, new_head)
+    and not now.separator.is_empty()
+    and leading_word(field.text[composing.end..], is_spaced_except_korean)
+      == leading_word(last.text[last.span.end..], is_spaced_except_korean)
+  is_typed_after and now.word == was.word and not may_have_spelled(now.word, was.head, now.head)
 }
 
 // Whether the word after the new head may be the end of a shortcut, as `you` is of `thx`, and not
 // the old word. A respelling only adds letters or only drops them.
 fn may_have_spelled(word: Str, old_head: Str, new_head: Str) -> Bool {
-  if last_word(old_head).1 == last_word(new_head).1 { return false }
+  old_neighbor = last_word(old_head, is_spaced_except_korean).word
+  if old_neighbor == last_word(new_head, is_spaced_except_korean).word { return false }
 
   (taken, put) = difference(old_head, new_head)
   has_lost_letter(word, taken, put)
@@ -107,12 +109,15 @@ data Word { head: Str, before: Str, middle: Str, after: Str, tail: Str }
 fn Word.around(span: Span, text: Str, underlined: Set<Char>) -> Word {
   proved require span.is_in(text)
 
-  (head, before) = unicode.split_suffix_where(text[..span.start], char => is_part(char, underlined))
-  (after, tail) = unicode.split_prefix_where(text[span.end..], char => is_part(char, underlined))
-  Word { head, before, middle: span.text_in(text), after, tail }
+  word = word_around(span, text, char => is_spaced_except_korean(char) or underlined.has(char))
+  Word {
+    head: text[..word.start],
+    before: text[word.start..span.start],
+    middle: span.text_in(text),
+    after: text[span.end..word.end],
+    tail: text[word.end..],
+  }
 }
-
-fn is_part(char: Char, underlined: Set<Char>) -> Bool { is_word_part(char) or underlined.has(char) }
 
 fn Word.text(self) -> Text { @before + @middle + @after }
 
