@@ -2,7 +2,7 @@
 // would rewrite everything that it passed over.
 
 import ./edits { Edit, without }
-import ./field { Field, Span }
+import ./field { Field, Span, is_in_range }
 import ./splices { splits_nothing }
 
 internal fn find(old_field: Field, new_field: Field) -> Edit? {
@@ -23,7 +23,7 @@ internal fn find(old_field: Field, new_field: Field) -> Edit? {
 // Dropped text stays selected on most platforms, and has the caret after it on the rest. Either may
 // take in a space that the text gained.
 fn landings(size: Size, now: Span) -> List<Span> {
-  proved require 0 <= now.start <= now.end and Size.of(now.end) is not none
+  proved require is_in_range(now)
 
   if now.is_empty() {
     return [Span(now.end - size, now.end), Span(now.end - size - 1, now.end - 1)]
@@ -81,9 +81,7 @@ fn is_move(old_text: Str, removed: Span, new_text: Str, added: Span) -> Bool {
 
 // The text between a span and the place that it moves to, which is counted without the span.
 fn passed_over(span: Span, to: Int) -> Span {
-  proved require 0 <= span.start <= span.end
-    and Size.of(to) is not none
-    and Size.of(span.end) is not none
+  proved require is_in_range(span) and Size.of(to) is not none
 
   if to < span.start { Span(to, span.start) } else { Span(span.end, to + (span.end - span.start)) }
 }

@@ -42,8 +42,7 @@ internal fn with_piece_restored(
   text = field.text[..composing.start] + under.text_in(committed.text) + field.text[composing.end..]
 
   was = if under.covers(committed.selection) { committed.selection } else { Span.caret(under.end) }
-  shift = composing.start - previous.start
-  selection = Span(was.start + shift, was.end + shift)
+  selection = was.shifted(composing.start - previous.start)
   if selection.is_in(text) { Field.settled(text, selection) } else { none }
 }
 

@@ -2,7 +2,7 @@
 
 import unicode
 
-import ./field { Field, Span }
+import ./field { Field }
 import ./splices { Splice }
 
 // Returns whichever of the smallest splices best explains the selections. A larger one could often
@@ -54,5 +54,5 @@ internal fn carries_selection(splice: Splice, old_field: Field, new_field: Field
   now = new_field.selection
   shift = new_field.text.size - old_field.text.size
   (was.end <= removed.start and now == was)
-    or (removed.end <= was.start and now == Span(was.start + shift, was.end + shift))
+    or (removed.end <= was.start and now == was.shifted(shift))
 }

@@ -2,6 +2,7 @@
 
 import ./edits { Edit, Utf16Edit }
 import ./field { BadSpan, Field, Span, Utf16Field, is_in_range }
+import ./inference { edit_of }
 import ./splices { Splice, smallest }
 
 // What an editor has to do about a collaborator's edit.
@@ -52,28 +53,16 @@ internal fn edits_between(committed: Str, theirs: Str, gap: Int?) -> List<Edit> 
   if committed == theirs { return [] }
 
   range = smallest(committed, theirs)
-  var edits: List<Edit> = [edit_by(range.latest, committed, theirs)]
-  if range.earliest == range.latest { return edits }
-
-  edits.push(edit_by(range.earliest, committed, theirs))
+  var candidates: List<Splice> = [range.latest]
+  if range.earliest != range.latest { candidates.push(range.earliest) }
   if gap is some(at) and range.earliest.head <= at < range.latest.head {
-    edits.push(edit_by(range.whole_from(at, committed, theirs), committed, theirs))
-    edits.push(edit_by(range.whole_from(at + 1, committed, theirs), committed, theirs))
+    candidates.push(range.whole_from(at, committed, theirs))
+    candidates.push(range.whole_from(at + 1, committed, theirs))
   }
 
-  edits
-}
-
-fn edit_by(splice: Splice, committed: Str, theirs: Str) -> Edit {
-  proved require splice.fits(committed, theirs)
-
-  whole = splice.with_whole_characters(committed, theirs)
-  Edit {
-    label: :other,
-    removed: whole.span_in(committed),
-    at: whole.head,
-    inserted: whole.span_in(theirs).text_in(theirs),
-  }
+  candidates.map(splice => {
+    edit_of(:other, splice.with_whole_characters(committed, theirs), committed, theirs)
+  })
 }
 
 // Whether their edit disturbs the piece of committed text that a composition stands in for.

@@ -115,5 +115,5 @@ internal fn infer_within(touched: Touched?, old_field: Field, new_field: Field) 
 
   is_deletion = whole.span_in(new_field.text).is_empty()
   label = if is_deletion { deletion_label(removed, old_field.selection) } else { :composition }
-  edit_of(label, whole, old_field, new_field)
+  edit_of(label, whole, old_field.text, new_field.text)
 }
