@@ -101,23 +101,6 @@ pub proof fn a_keystroke_is_found_where_it_was_made(
   claim infer(old_field, new_field)?.label == keystroke_label(made, old_field.selection)
 }
 
-// An editor that applies every edit has the tracker's text, whatever the platform reports. That's
-// the field's text too, unless something is being composed.
-pub fn follow(first: Field, states: [Field], last: Field) -> Text {
-  claim succeeds
-  claim if succeeds and last.composing is none { result == last.text }
-
-  var tracker = Tracker(first), document = copy first.text
-  for state in states {
-    invariant document == tracker.committed.text
-
-    if tracker.update(state) is some(change) { document = change.apply(document) }
-  }
-
-  if tracker.update(last) is some(change) { document = change.apply(document) }
-  document
-}
-
 // Whether the field is composing something between the first `head` bytes of the text and its last
 // `tail` bytes.
 spec fn composes_between(field: Field, text: Str, head: Int, tail: Int) -> Bool {
@@ -225,7 +208,7 @@ spec fn is_tap(field: Field, before: Field) -> Bool {
 }
 
 // While a change waits for its commit, taps give no edit. Whatever is reported next then gives just
-// what it would have without them, unless it's one more key, which goes where the caret really is.
+// what it would have without them, unless it has to be read by where the selection really is.
 pub fn taps_change_no_edit(waiting: Tracker, taps: [Field], next: Field) -> Bool {
   proved require waiting.shown.text != waiting.committed.text
   proved require every tap in taps { is_tap(tap, waiting.shown) }
@@ -239,9 +222,11 @@ pub fn taps_change_no_edit(waiting: Tracker, taps: [Field], next: Field) -> Bool
     if tapped.update(tap) is not none { return false }
   }
 
-  if is_key(tapped.shown, next) or is_key(waiting.shown, next) { return true }
+  if is_read_by_selection(tapped.shown, next) or is_read_by_selection(waiting.shown, next) {
+    return true
+  }
 
-  // With no key in it, the report isn't taken apart.
+  // The report isn't taken apart, so it's followed in one step.
   proof steps_ignore_taps(tapped, waiting, next)
   prove followed(tapped, next) == followed(waiting, next)
   updated(tapped, next) == updated(waiting, next)
@@ -259,9 +244,9 @@ fn followed(waiting: Tracker, field: Field) -> Edit? {
   tracker.follow(field)
 }
 
-// The key may come alone, or with a correction, and it may be in a word outside the underline.
-// A drag there counts too.
-fn is_key(before: Field, field: Field) -> Bool {
+// Whether the selection before the report says what it means. That's so for a key, alone or with a
+// correction, for a drag away from the underline, and where my word is the one at the caret.
+fn is_read_by_selection(before: Field, field: Field) -> Bool {
   field.text != before.text
     and (keystrokes.find(before, field) is not none
       or before_key(before, field) is not none
@@ -419,7 +404,8 @@ spec fn field_before(at: Int, steps: [Step], first: Field) -> Field {
 pub type Event = report(Field) | receive(Edit) | receive_text(Text)
 
 // An editor that applies their edits and mine has the field's text whenever nothing is being
-// composed, and reporting the field that it was told to show gives no edit.
+// composed, whatever the platform reports. Reporting the field that it was told to show gives no
+// edit.
 pub fn follow_with_collaborators(first: Field, events: [Event]) -> Bool {
   claim succeeds and result
 

@@ -3,13 +3,13 @@
 part of tracker
 
 // Each step gives the same answer for two trackers that differ only in the selection that's shown,
-// unless the report is read as a key at that selection.
+// unless the report is read by that selection.
 internal proof fn steps_ignore_taps(tapped: Tracker, waiting: Tracker, next: Field) {
   require waiting.shown.text != waiting.committed.text and tapped.committed == waiting.committed
   require tapped.shown.text == waiting.shown.text
   require tapped.shown.composing == waiting.shown.composing
   require tapped.before_taps == waiting.before_taps and tapped.touched == waiting.touched
-  require is_no_key(tapped.shown, next) and is_no_key(waiting.shown, next)
+  require ignores_selection(tapped.shown, next) and ignores_selection(waiting.shown, next)
 
   spec keys = waiting.touched_in(next)
   claim tapped.key_elsewhere(next) is none and waiting.key_elsewhere(next) is none
@@ -32,7 +32,7 @@ internal proof fn steps_ignore_taps(tapped: Tracker, waiting: Tracker, next: Fie
   }
 }
 
-spec fn is_no_key(shown: Field, next: Field) -> Bool {
+spec fn ignores_selection(shown: Field, next: Field) -> Bool {
   next.text == shown.text
     or (keystrokes.find(shown, next) is none
       and not is_elsewhere(shown, next)
