@@ -5,7 +5,6 @@ import ./edits { Edit }
 import ./field { Field, Span }
 import ./inference { edit_of, infer }
 import ./keystrokes { deletion_label }
-import ./remote { Replacement }
 import ./splices { Splice, around }
 
 // No key changed anything outside the splice.
@@ -43,48 +42,6 @@ internal fn Touched.moved(self, old_field: Field, new_field: Field, committed: F
   }
 
   if splice.fits(committed.text, new_field.text) { Touched { splice } } else { none }
-}
-
-// Follows a collaborator's replacement on one side of the underline, given the two texts after it.
-internal fn Touched.beside(
-  self,
-  theirs: Replacement,
-  is_before: Bool,
-  committed: Str,
-  shown: Str,
-) -> Touched {
-  spec shorter_before = min(committed.size, shown.size) - theirs.growth()
-  proved require @splice.head + @splice.tail <= shorter_before
-  proved require theirs.removed.start + theirs.inserted.size <= committed.size
-  proved require if is_before {
-    theirs.removed.end <= shorter_before
-  } else {
-    committed.size - theirs.removed.start <= shown.size
-  }
-
-  Splice { head, tail } = @splice
-  added = Span(theirs.removed.start, theirs.removed.start + theirs.inserted.size)
-  follows = theirs.removed.end <= head
-  precedes = committed.size - added.start <= tail + theirs.growth()
-  if follows or precedes {
-    splice = if follows and (is_before or not precedes) {
-      Splice { head: head + theirs.growth(), tail }
-    } else {
-      Splice { head, tail: tail + theirs.growth() }
-    }
-
-    if splice.fits(committed, shown) { return Touched { splice } }
-  }
-
-  // A tap may move the underline off some of the stretch, if the text still differs only under it.
-  // Their text has then come between the two, and the stretch keeps to the underline's side of it.
-  shorter = min(committed.size, shown.size)
-  if is_before {
-    return Touched { splice: Splice { head: added.end, tail: min(tail, shorter - added.end) } }
-  }
-
-  rest = committed.size - added.start
-  Touched { splice: Splice { head: min(head, shorter - rest), tail: rest } }
 }
 
 // Takes in the rest of each character, or returns none if the fields differ somewhere else too.

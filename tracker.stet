@@ -1,20 +1,17 @@
 // Follows a field through time, and holds back what a keyboard is still composing.
 
-part proofs/tracker
+part remote, proofs/tracker
 
 import ./combined { before_key, has_same_underline }
 import ./drags
 import ./edits { Edit, Utf16Edit }
 import ./elsewhere { is_elsewhere, with_real_selection }
-import ./field { BadSpan, Field, Span }
-import ./inference { infer }
+import ./field { BadSpan, Field, Span, Utf16Field, is_in_range }
+import ./inference { edit_of, infer }
 import ./keystrokes { deletion_label }
 import ./my_word
 import ./partial { with_piece_restored, without_composition, without_new_text }
-import ./remote {
-  Received, ReceivedText, Replacement, Utf16Received, Utf16ReceivedText, clashes, edits_between,
-}
-import ./splices { around }
+import ./splices { Splice, around, smallest }
 import ./touched { Touched, infer_within }
 
 // `committed` is the field as of the last edit that was reported, so it has the same text as an
@@ -148,22 +145,7 @@ pub fn Tracker.receive(edit self, change: Edit) -> Received fails BadSpan {
   claim terminates
 
   _ = change.after_removal(@committed.text)
-
-  has_clash = @under_composition() is some(piece) and clashes(change, piece)
-  dropped_input = has_clash and @shown.text != @committed.text
-  if has_clash { _ = @cancel() }
-
-  var patch = copy change
-  if change.at == change.removed.start {
-    patch.removed = @take_in(Replacement { removed: change.removed, inserted: change.inserted })
-    patch.at = patch.removed.start
-  } else {
-    landing = Span.caret(change.at)
-    patch.removed = @take_in(Replacement { removed: change.removed, inserted: "" })
-    patch.at = @take_in(Replacement { removed: landing, inserted: change.inserted }).start
-  }
-
-  Received { field: @shown, patch: if has_clash { none } else { patch }, dropped_input }
+  @take_in_edit(change)
 }
 
 // The same, with positions that count UTF-16 code units, both in the edit and in the answer.
@@ -194,8 +176,7 @@ pub fn Tracker.receive_text(edit self, text: Str) -> ReceivedText? {
   claim never panics
   claim terminates
 
-  changes = edits_between(@committed.text, text, @gap())
-  change = try changes.min_by(each_change => @harm_of(each_change))
+  change = try @edit_for_text(text)
   received = @receive(change) catch _ { panic("an edit fits the text that it was worked out from") }
   ReceivedText { change, received }
 }
@@ -215,62 +196,12 @@ pub fn Tracker.receive_text_utf16(edit self, text: Str) -> Utf16ReceivedText? {
   }
 }
 
-// Returns where the selection or the composition ends in the committed text, whichever is earlier.
-fn Tracker.gap(self) -> Int? {
-  piece = try @under_composition()
-  if @shown.selection.end <= piece.start { @shown.selection.end } else { piece.end }
-}
+// The underline in the field's text, and the piece of the committed text that it stands in for.
+data Composition { underline: Span, piece: Span }
 
-// Says whether their replacement would clash, change what's selected, and touch my selection or my
-// underline. That's worst first.
-fn Tracker.harm_of(self, change: Edit) -> (Bool, Bool, Bool) {
-  proved require change.fits(@committed.text)
-
-  selection = @shown.selection
-  underline = @shown.composing
-    else return (false, change.removed.cuts_into(selection), change.removed.touches(selection))
-
-  // A clash restores the selection from before the composition.
-  piece = around(underline, @shown.text).span_in(@committed.text)
-  if clashes(change, piece) {
-    return (true, change.removed.cuts_into(@committed.selection), true)
-  }
-
-  theirs = Replacement { removed: change.removed, inserted: change.inserted }
-  place = theirs.place_beside(piece, underline)
-  (false, place.cuts_into(selection), place.touches(selection) or place.touches(underline))
-}
-
-// Makes a replacement that doesn't clash, and returns its place in the field's own text.
-fn Tracker.take_in(edit self, theirs: Replacement) -> Span {
-  proved require theirs.removed.is_in(@committed.text)
-  proved require @under_composition() is not some(piece) or not theirs.disturbs(piece)
-
-  underline = @shown.composing else {
-    self = Tracker(Field.settled(theirs.made_in(@committed.text), theirs.carried(@shown.selection)))
-    return theirs.removed
-  }
-
-  piece = around(underline, @shown.text).span_in(@committed.text)
-  is_before = theirs.is_before(piece)
-  place = theirs.place_beside(piece, underline)
-  if theirs.changes_nothing() { return place }
-
-  patch = Replacement { removed: place, inserted: theirs.inserted }
-  shift = if is_before { theirs.growth() } else { 0 }
-  committed = Field.settled(
-    theirs.made_in(@committed.text),
-    theirs.carried_beside(piece, shift, @committed.selection),
-  )
-  shown = Field.underlined(
-    patch.made_in(@shown.text),
-    patch.carried_beside(underline, shift, @shown.selection),
-    underline.shifted(shift),
-  )
-  before_taps = patch.carried_beside(underline, shift, @before_taps)
-  touched = @touched?.beside(theirs, is_before, committed.text, shown.text)
-  self = Tracker { committed, shown, before_taps, touched }
-  place
+fn Tracker.composition(self) -> Composition? {
+  underline = try @shown.composing
+  Composition { underline, piece: around(underline, @shown.text).span_in(@committed.text) }
 }
 
 // The committed text before and after a key or a drag away from the underline, each with the real
@@ -366,12 +297,7 @@ fn Tracker.ends_composition(self, settled: Field, field: Field) -> Bool {
 fn Tracker.is_input(self, change: Edit) -> Bool {
   if change.label == :drag { return false }
   change.label is not (:correction | :other)
-    or (@under_composition() is some(span) and span.touches(change.removed))
-}
-
-// Returns the part of the committed text that what's being composed stands in for.
-fn Tracker.under_composition(self) -> Span? {
-  around(try @shown.composing, @shown.text).span_in(@committed.text)
+    or (@composition() is some(composition) and composition.piece.touches(change.removed))
 }
 
 // Returns the committed field with a change that was made beside a composition that goes on.
@@ -455,7 +381,10 @@ fn Tracker.as_last_edited(self, field: Field) -> Field? {
   if keystrokes.find(@committed, edited) is not none { return edited }
 
   // Input that stands in for the selection is no drag, even if it rearranges its letters.
-  if @shown.text != @committed.text and @under_composition() == @committed.selection { return none }
+  if @shown.text != @committed.text and @composition()?.piece == @committed.selection {
+    return none
+  }
+
   if drags.find(@committed, edited) is none { none } else { edited }
 }
 

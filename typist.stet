@@ -7,7 +7,6 @@ must only panic explicitly
 import ./edits
 import ./field
 import ./inference
-import ./remote
 import ./tracker
 
 pub type Span = field.Span
@@ -17,10 +16,10 @@ pub type Utf16Field = field.Utf16Field
 pub type Label = edits.Label
 pub type Edit = edits.Edit
 pub type Utf16Edit = edits.Utf16Edit
-pub type Received = remote.Received
-pub type Utf16Received = remote.Utf16Received
-pub type ReceivedText = remote.ReceivedText
-pub type Utf16ReceivedText = remote.Utf16ReceivedText
+pub type Received = tracker.Received
+pub type Utf16Received = tracker.Utf16Received
+pub type ReceivedText = tracker.ReceivedText
+pub type Utf16ReceivedText = tracker.Utf16ReceivedText
 pub type Tracker = tracker.Tracker
 
 // Returns the likeliest edit between two states of a field, or none if the text is the same.
