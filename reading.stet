@@ -1,0 +1,132 @@
+// Reads one report, to see what it commits and what goes on waiting.
+
+part of tracker
+
+// What a report does to a tracker.
+data Reading {
+  change: Edit? = none,
+  // It's none if the committed field stays just as it is.
+  committed: Field? = none,
+  touched: Touched?,
+  before_taps: Span,
+}
+
+fn Tracker.reading_of(self, field: Field) -> Reading {
+  if @key_elsewhere(field) is some(reading) { return reading }
+
+  touched = @touched_in(field)
+  if touched is none and @change_beside(field) is some(reading) { return reading }
+  if @settled_part(field, touched) is some(settled) { return @commit(settled, field, touched) }
+
+  Reading { touched, before_taps: @before_taps_with(field) }
+}
+
+// Commits a key or a drag away from the underline, which is placed by the real selections.
+fn Tracker.key_elsewhere(self, field: Field) -> Reading? {
+  if not is_elsewhere(@shown, field) or @is_back_at_start(field) { return none }
+
+  previous = try @shown.composing
+  settled = try with_piece_restored(@committed, @shown.text, previous, field)
+  before = try with_real_selection(@committed.text, @shown)
+  after = try with_real_selection(settled.text, field)
+  before_taps = @before_taps.shifted((try field.composing).start - previous.start)
+  Reading {
+    change: infer(before, after),
+    touched: @touched?.moved(@shown, field, settled),
+    committed: to_go_on_from(settled, field),
+    before_taps: if before_taps.is_in(field.text) { before_taps } else { field.selection },
+  }
+}
+
+// Commits a change beside a composition that goes on, such as a correction of an earlier word.
+fn Tracker.change_beside(self, field: Field) -> Reading? {
+  settled = try @with_change_beside(field)
+  Reading {
+    change: infer(@committed, settled),
+    touched: @touched?.moved(@shown, field, settled) else Touched.by_one_key(settled, field),
+    committed: settled,
+    before_taps: field.selection,
+  }
+}
+
+// Returns where the last change left the selection, once a report that gives no edit is counted.
+fn Tracker.before_taps_with(self, field: Field) -> Span {
+  if @is_tap(field) { @before_taps } else { field.selection }
+}
+
+// Whether the report only moves the selection. Some keyboards move the underline along with it, and
+// that counts too if a key or a drag is waiting, since its place is already known.
+fn Tracker.is_tap(self, field: Field) -> Bool {
+  field.text == @shown.text
+    and (field.composing == @shown.composing or @as_last_edited(field) is not none)
+}
+
+// Returns what keys have changed once this report is counted, if keys explain all of it.
+fn Tracker.touched_in(self, field: Field) -> Touched? {
+  if field.text == @shown.text { return @touched }
+
+  if @touched is some(earlier) { return earlier.with_key(@shown, field) }
+  is_first = @shown.text == @committed.text and @shown.selection == @committed.selection
+  if is_first { Touched.by_one_key(@shown, field) } else { none }
+}
+
+// Returns the committed field with a change that was made beside a composition that goes on.
+fn Tracker.with_change_beside(self, field: Field) -> Field? {
+  claim if result is some(settled) {
+    settled.composing is none
+      and settled.text != field.text
+      and field.composing is some(span)
+      and differs_only_in(span, field.text, settled.text)
+  }
+
+  composing = try field.composing
+  if has_moved_on(@shown, field, composing) { return none }
+  if around(composing, field.text).fits(@committed.text, field.text) { return none }
+
+  // If the underline holds no input, then all of the report is committed, selection and all.
+  settled = try without_composition(@committed, @shown.text, try @shown.composing, field)
+  if settled.text == field.text { none } else { settled }
+}
+
+// Returns the field without its provisional input, or none if all that changed is provisional.
+fn Tracker.settled_part(self, field: Field, touched: Touched?) -> Field? {
+  composing = field.composing else return @as_keyboard_left_it(field)
+
+  // Android underlines whichever word the caret is in, which is no input at all.
+  if field.text == @committed.text and field.text == @shown.text { return field }
+
+  // In repeated text, a cancel could pass for a commit that the next composition happens to undo.
+  if @is_back_at_start(field) { return field }
+
+  if has_moved_on(@shown, field, composing) { return @shown }
+  if around(composing, field.text).fits(@committed.text, field.text) { return none }
+  if composing == field.selection and @stays_selected(field) { return field }
+  without_new_text(
+    @committed,
+    @shown.text,
+    @shown.composing,
+    @as_last_edited(field) else field,
+    composing,
+    touched,
+    my_word.verdict(@committed.text, @shown, field),
+  )
+}
+
+// Whether the report undoes all that was waiting. Input over a selection may just be spelled like
+// it.
+fn Tracker.is_back_at_start(self, field: Field) -> Bool {
+  field.text == @committed.text
+    and (@committed.selection.is_empty() or field.selection == @committed.selection)
+}
+
+// Whether the last composition was left as it stood, and this one is somewhere else. Keyboards
+// often report both at once.
+fn has_moved_on(shown: Field, field: Field, composing: Span) -> Bool {
+  proved require composing.is_in(field.text)
+
+  previous = shown.composing else return false
+  splice = around(composing, field.text)
+  if previous.is_empty() or not splice.fits(shown.text, field.text) { return false }
+  replaced = splice.span_in(shown.text)
+  replaced.end <= previous.start or previous.end <= replaced.start
+}
