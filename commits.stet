@@ -24,20 +24,49 @@ fn Tracker.keys_behind(self, settled: Field, field: Field, touched: Touched?) ->
   if settled.text == field.text { touched } else { touched?.widened(@committed, field) }
 }
 
+// Returns the inferred edit, unless that strays from where the keys are known to have been.
 fn Tracker.edit_to(self, settled: Field, field: Field, touched: Touched?) -> Edit? {
-  // What's committed just as it was last shown may have been tapped since it was typed.
-  ending = if settled == @shown { @as_keyboard_left_it(settled) } else { settled }
-  var change = try infer_within(touched, @committed, ending)
-  if not change.inserted.is_empty() {
-    if @has_provisional_input(settled) and @is_input(change) { change.label = :composition }
-  } else if change.label is not (:backspace | :forward_delete | :deletion) {
-    is_composed = touched is not none or @ends_composition(settled, field)
-    if is_composed {
-      change.label = deletion_label(change.removed, @committed.selection)
-    }
+  spec document = @committed.text
+  claim (result is none) == (document == settled.text)
+  claim if result is some(change) { change.turns(document, settled.text) }
+  claim if result is some(change) { change.keeps_characters_whole(document, settled.text) }
+  claim if result is some(change)
+      and touched is some(keys)
+      and keys.splice.fits(document, settled.text) {
+    characters = keys.splice.with_whole_characters(document, settled.text)
+    change.at == change.removed.start and characters.span_in(document).covers(change.removed)
   }
 
-  change
+  // What's committed just as it was last shown may have been tapped since it was typed.
+  ending = if settled == @shown { @as_keyboard_left_it(settled) } else { settled }
+  inferred = try infer(@committed, ending)
+  if touched?.in_place_of(inferred, @committed, ending) is some(stretch) {
+    only_removes = stretch.span_in(ending.text).is_empty()
+    label = @label_of_input(stretch.span_in(@committed.text), only_removes)
+    return edit_of(label, stretch, @committed.text, ending.text)
+  }
+
+  if not @needs_label_of_input(inferred, settled, field, touched) { return inferred }
+  label = @label_of_input(inferred.removed, inferred.inserted.is_empty())
+  Edit { ..inferred, label }
+}
+
+// Input that only removes text is a kind of deletion, by the selection that it began with.
+fn Tracker.label_of_input(self, removed: Span, only_removes: Bool) -> Label {
+  if only_removes { deletion_label(removed, @committed.selection) } else { :composition }
+}
+
+// `infer` sees only the two ends of a composition, so its label may miss that this was my input.
+fn Tracker.needs_label_of_input(
+  self,
+  change: Edit,
+  settled: Field,
+  field: Field,
+  touched: Touched?,
+) -> Bool {
+  if not change.inserted.is_empty() { return @has_provisional_input(settled) and @is_input(change) }
+  change.label is not (:backspace | :forward_delete | :deletion)
+    and (touched is not none or @ends_composition(settled, field))
 }
 
 // Whether what was waiting accounts for the change, alone or with one more key. An undo doesn't.

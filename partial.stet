@@ -3,13 +3,14 @@
 
 import ./edits { without }
 import ./field { Field, Span }
+import ./inference { infer }
 import ./letters {
   has_lost_letter, have_char_in_common, is_like_lost_word, last_character, lost_letters,
 }
 import ./my_word { Verdict }
 import ./rewritten { Place, takes_from_old_word }
 import ./splices { around, difference, is_one_character }
-import ./touched { Touched, infer_within }
+import ./touched { Touched }
 import ./words { is_spaced_except_korean, is_word, last_word }
 
 // Handles a change on one side of a composition that goes on, such as a correction of an earlier
@@ -82,25 +83,29 @@ internal fn without_new_text(
   proved require composing.is_in(field.text)
   proved require (previous else committed.selection).is_in(shown)
 
-  change = infer_within(touched, committed, field) else return field
-  if change.label == :drag or verdict == :commit { return field }
+  change = infer(committed, field) else return field
+  stretch = touched?.in_place_of(change, committed, field)
+  if (stretch is none and change.label == :drag) or verdict == :commit { return field }
   if verdict == :wait { return without_input(composing, field.text) }
 
   // The rest is for reports that the rule about my word doesn't settle.
-  start = max(composing.start, change.at)
-  end = min(composing.end, change.at + change.inserted.size)
+  changed = stretch else around(change.removed, committed.text)
+  removed = changed.span_in(committed.text)
+  added = changed.span_in(field.text)
+  start = max(composing.start, added.start)
+  end = min(composing.end, added.end)
   if start >= end { return field }
 
   overlap = Span(start, end)
   settled = without_input(overlap, field.text)
-  if not have_char_in_common(change.removed.text_in(committed.text), overlap.text_in(field.text)) {
+  if not have_char_in_common(removed.text_in(committed.text), overlap.text_in(field.text)) {
     return settled
   }
 
   // An edit that covers a whole word or several places removes some text just to put it back.
   // Reporting input early is better than deleting that. Selected text really is replaced.
   under = previous.map(span => around(span, shown).span_in(committed.text))
-  replaces_selection = committed.selection == change.removed or committed.selection == under
+  replaces_selection = committed.selection == removed or committed.selection == under
   if not replaces_selection and was_shown(composing, field.text, shown) { return field }
 
   // A key or a second correction may have disguised the old text, so go by what would be missing.

@@ -2,9 +2,8 @@
 // don't show that: a backspace and then a letter would pass for a correction of the whole word.
 
 import ./edits { Edit }
-import ./field { Field, Span }
-import ./inference { edit_of, infer }
-import ./keystrokes { deletion_label }
+import ./field { Field }
+import ./keystrokes
 import ./splices { Splice, around }
 
 // No key changed anything outside the splice.
@@ -50,27 +49,12 @@ internal fn Touched.widened(self, old_field: Field, new_field: Field) -> Touched
   Touched { splice: @splice.with_whole_characters(old_field.text, new_field.text) }
 }
 
-// Returns the inferred edit, unless that strays from where the keys are known to have been.
-internal fn infer_within(touched: Touched?, old_field: Field, new_field: Field) -> Edit? {
-  claim (result is none) == (old_field.text == new_field.text)
-  claim if result is some(change) { change.turns(old_field.text, new_field.text) }
-  claim if result is some(change) {
-    change.keeps_characters_whole(old_field.text, new_field.text)
-  }
+// Returns the stretch in whole characters, if an inferred edit strays from it. The keys are known
+// to have been there, so it takes that edit's place.
+internal fn Touched.in_place_of(self, change: Edit, old_field: Field, new_field: Field) -> Splice? {
+  claim if result is some(stretch) { stretch.fits_whole(old_field.text, new_field.text) }
 
-  claim if result is some(change)
-      and touched is some(keys)
-      and keys.splice.fits(old_field.text, new_field.text) {
-    characters = keys.splice.with_whole_characters(old_field.text, new_field.text)
-    change.at == change.removed.start and characters.span_in(old_field.text).covers(change.removed)
-  }
-
-  change = try infer(old_field, new_field)
-  Touched { splice: whole } = touched?.widened(old_field, new_field) else return change
-  removed = whole.span_in(old_field.text)
-  if removed.covers(change.removed) and change.label != :drag { return change }
-
-  is_deletion = whole.span_in(new_field.text).is_empty()
-  label = if is_deletion { deletion_label(removed, old_field.selection) } else { :composition }
-  edit_of(label, whole, old_field.text, new_field.text)
+  stretch = (try @widened(old_field, new_field)).splice
+  is_within = stretch.span_in(old_field.text).covers(change.removed) and change.label != :drag
+  if is_within { none } else { stretch }
 }

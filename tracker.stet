@@ -6,7 +6,7 @@ part commits, reading, remote, proofs/tracker
 
 import ./combined { before_key, has_same_underline }
 import ./drags
-import ./edits { Edit, Utf16Edit }
+import ./edits { Edit, Label, Utf16Edit }
 import ./elsewhere { is_elsewhere, with_real_selection }
 import ./field { BadSpan, Field, Span, Utf16Field, is_in_range }
 import ./inference { edit_of, infer }
@@ -14,7 +14,7 @@ import ./keystrokes { deletion_label }
 import ./my_word
 import ./partial { with_piece_restored, without_composition, without_new_text }
 import ./splices { Splice, around, smallest }
-import ./touched { Touched, infer_within }
+import ./touched { Touched }
 
 // `committed` is the field as of the last edit that was reported, so it has the same text as an
 // editor that applies them all. `shown` is what the platform last reported.
