@@ -11,63 +11,7 @@ import ./my_word { Verdict }
 import ./rewritten { Place, takes_from_old_word }
 import ./splices { around, difference, is_one_character }
 import ./touched { Touched }
-import ./words { is_spaced_except_korean, is_word, last_word }
-
-// Handles a change on one side of a composition that goes on, such as a correction of an earlier
-// word. Returns the field with the committed text back in place of what's being composed.
-internal fn without_composition(
-  committed: Field,
-  shown: Str,
-  previous: Span,
-  field: Field,
-) -> Field? {
-  proved require previous.is_in(shown)
-
-  composing = try field.composing
-  if not goes_on_beside_change(shown, previous, field.text, composing) { return none }
-  with_piece_restored(committed, shown, previous, field)
-}
-
-// Puts back the committed text that the last report's underline stood in for, and its selection.
-internal fn with_piece_restored(
-  committed: Field,
-  shown: Str,
-  previous: Span,
-  field: Field,
-) -> Field? {
-  proved require previous.is_in(shown)
-
-  composing = try field.composing
-  under = around(previous, shown).span_in(committed.text)
-  if not under.is_in(committed.text) { return none }
-  text = field.text[..composing.start] + under.text_in(committed.text) + field.text[composing.end..]
-
-  was = if under.covers(committed.selection) { committed.selection } else { Span.caret(under.end) }
-  selection = was.shifted(composing.start - previous.start)
-  if selection.is_in(text) { Field.settled(text, selection) } else { none }
-}
-
-fn goes_on_beside_change(old_text: Str, previous: Span, new_text: Str, composing: Span) -> Bool {
-  proved require previous.is_in(old_text) and composing.is_in(new_text)
-
-  old_input = previous.text_in(old_text)
-  new_input = composing.text_in(new_text)
-  if old_input.is_empty() { return false }
-
-  old_head = old_text[..previous.start]
-  new_head = new_text[..composing.start]
-  if old_head == new_head { return old_input == new_input }
-
-  // Text that's only added just before the underline is a commit, and this is the next composition.
-  // And if the input has grown by the word before it, a backspace has joined the two.
-  has_grown = new_input != old_input
-  old_text[previous.end..] == new_text[composing.end..]
-    and new_input.strip_prefix(old_input) is some(added)
-    and not new_head.starts_with(old_head)
-    and not has_lost_letter(added, old_head, new_head)
-    and not (has_grown
-      and new_input == last_word(old_head, is_spaced_except_korean).word + old_input)
-}
+import ./words { is_spaced_except_korean, is_word }
 
 // Takes out whatever is both new and being composed. The rest of that span was there before.
 // `previous` is the last report's underline.

@@ -3,7 +3,7 @@
 
 import unicode
 
-import ./combined { before_key }
+import ./corrections_beside { before_key }
 import ./edits { Edit, Label, Utf16Edit }
 import ./elsewhere { is_elsewhere }
 import ./field { Field, Span }

@@ -26,7 +26,7 @@ fn Tracker.key_elsewhere(self, field: Field) -> Reading? {
   if not is_elsewhere(@shown, field) or @is_back_at_start(field) { return none }
 
   previous = try @shown.composing
-  settled = try with_piece_restored(@committed, @shown.text, previous, field)
+  settled = try @with_piece_restored(field)
   before = try with_real_selection(@committed.text, @shown)
   after = try with_real_selection(settled.text, field)
   before_taps = @before_taps.shifted((try field.composing).start - previous.start)
@@ -83,9 +83,31 @@ fn Tracker.with_change_beside(self, field: Field) -> Field? {
   if has_moved_on(@shown, field, composing) { return none }
   if around(composing, field.text).fits(@committed.text, field.text) { return none }
 
+  previous = try @shown.composing
+  if not corrections_beside.keeps_input(@shown.text, previous, field.text, composing) {
+    return none
+  }
+
   // If the underline holds no input, then all of the report is committed, selection and all.
-  settled = try without_composition(@committed, @shown.text, try @shown.composing, field)
+  settled = try @with_piece_restored(field)
   if settled.text == field.text { none } else { settled }
+}
+
+// Puts back the committed text that the last report's underline stood in for, and its selection.
+fn Tracker.with_piece_restored(self, field: Field) -> Field? {
+  composing = try field.composing
+  Composition { underline, piece } = try @composition()
+  old_letters = try @committed.text.slice(piece.start, piece.end)
+  text = field.text[..composing.start] + old_letters + field.text[composing.end..]
+
+  was = if piece.covers(@committed.selection) {
+    @committed.selection
+  } else {
+    Span.caret(piece.end)
+  }
+
+  selection = was.shifted(composing.start - underline.start)
+  if selection.is_in(text) { Field.settled(text, selection) } else { none }
 }
 
 // Returns the field without its provisional input, or none if all that changed is provisional.

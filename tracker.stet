@@ -4,7 +4,7 @@
 
 part commits, reading, remote, proofs/tracker
 
-import ./combined { before_key, has_same_underline }
+import ./corrections_beside { before_key, has_same_underline }
 import ./drags
 import ./edits { Edit, Label, Utf16Edit }
 import ./elsewhere { is_elsewhere, with_real_selection }
@@ -12,7 +12,7 @@ import ./field { BadSpan, Field, Span, Utf16Field, is_in_range }
 import ./inference { edit_of, infer }
 import ./keystrokes { deletion_label }
 import ./my_word
-import ./partial { with_piece_restored, without_composition, without_new_text }
+import ./partial { without_new_text }
 import ./splices { Splice, around, smallest }
 import ./touched { Touched }
 
