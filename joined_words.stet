@@ -4,9 +4,10 @@
 
 import unicode
 
-import ./letters { has_lost_letter, lost_letters }
+import ./field { Span }
+import ./letters { first_char, has_lost_letter, lost_letters }
 import ./splices { is_one_character }
-import ./words { is_any_letter, is_spaced_except_korean, last_word, leading_word }
+import ./words { CutWord, is_any_letter, is_spaced_except_korean, is_word, last_word, leading_word }
 
 // Before a report is taken apart: whether what seems typed at the underline's edge is all of the
 // next word, as in `<so|> is im`, `<so|is> I am`. Each text is read outward, and the last two are
@@ -32,4 +33,21 @@ internal fn is_what_seems_typed(typed: Str, old_outside: Str, new_outside: Str) 
 internal fn is_in_grown_input(old_input: Str, new_input: Str, old_head: Str) -> Bool {
   new_input != old_input
     and new_input == last_word(old_head, is_spaced_except_korean).word + old_input
+}
+
+// When spelling is all that's left: whether the underlined word is the two sides of `was`, whose
+// middle is a separator, with the caret where they meet. One side may be empty, as it is in
+// `thx you |`, `thank you <you|>`.
+internal fn is_underlined_word(was: CutWord, now: CutWord, selection: Span) -> Bool {
+  now.text() == was.without_middle() and selection == Span.caret(now.head.size + was.before.size)
+}
+
+// Returns what a key at either end of the span could have deleted, to join two words.
+internal fn separators_beside(span: Span, text: Str) -> List<Span> {
+  proved require span.is_in(text)
+  claim every separator in result { separator.is_in(text) }
+
+  before = Span(unicode.grapheme_start(text, span.start - 1), span.start)
+  after = Span(span.end, span.end + first_char(text[span.end..]).size)
+  [before, after].filter(each_span => not is_word(each_span.text_in(text), is_spaced_except_korean))
 }

@@ -123,15 +123,39 @@ fn Tracker.settled_part(self, field: Field, touched: Touched?) -> Field? {
   if has_moved_on(@shown, field, composing) { return @shown }
   if around(composing, field.text).fits(@committed.text, field.text) { return none }
   if composing == field.selection and @stays_selected(field) { return field }
-  without_new_text(
-    @committed,
-    @shown.text,
-    @shown.composing,
-    @as_last_edited(field) else field,
-    composing,
-    touched,
-    my_word.verdict(@committed.text, @shown, field),
-  )
+  @without_new_letters(field, composing, touched)
+}
+
+// Takes out the underlined letters that are new input. All the rest of the report is committed.
+fn Tracker.without_new_letters(self, field: Field, composing: Span, touched: Touched?) -> Field {
+  proved require composing.is_in(field.text)
+
+  all = @as_last_edited(field) else field
+  change = infer(@committed, all) else return all
+  stretch = touched?.in_place_of(change, @committed, all)
+
+  // Dragged text is old, though it may be underlined as it lands: `[one] two`, `two <[one]>`.
+  if stretch is none and change.label == :drag { return all }
+
+  // The rule comes before the guesses, since a correction can supply any letter and fool those.
+  new_letters = match my_word.verdict(@committed.text, @shown, field) {
+    some(:commit) => none
+    some(:wait) => composing
+    none => {
+      report = Report {
+        field: all,
+        underline: composing,
+        last: Place { text: @shown.text, span: @shown.composing else @committed.selection },
+        committed: @committed,
+        piece: @composition()?.piece,
+      }
+
+      report.new_letters(stretch else around(change.removed, @committed.text))
+    }
+  }
+
+  input = new_letters else return all
+  Field.settled(without(field.text, input), Span.caret(input.start))
 }
 
 // Whether the report undoes all that was waiting. Input over a selection may just be spelled like

@@ -6,13 +6,13 @@ part commits, reading, remote, proofs/tracker
 
 import ./corrections_beside { before_key, has_same_underline }
 import ./drags
-import ./edits { Edit, Label, Utf16Edit }
+import ./edits { Edit, Label, Utf16Edit, without }
 import ./elsewhere { is_elsewhere, with_real_selection }
 import ./field { BadSpan, Field, Span, Utf16Field, is_in_range }
 import ./inference { edit_of, infer }
 import ./keystrokes { deletion_label }
 import ./my_word
-import ./partial { without_new_text }
+import ./spelling { Place, Report }
 import ./splices { Splice, around, smallest }
 import ./touched { Touched }
 

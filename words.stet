@@ -87,3 +87,27 @@ internal fn word_end(at: Int, text: Str, is_letter: fn(Char) -> Bool) -> Size {
 
   text.size - unicode.split_prefix_where(text[at..], is_letter).1.size
 }
+
+// A text, cut at the ends of a span and at the ends of the word around it.
+internal data CutWord { head: Str, before: Str, middle: Str, after: Str, tail: Str }
+
+internal fn CutWord.of(span: Span, text: Str, is_letter: fn(Char) -> Bool) -> CutWord {
+  proved require span.is_in(text)
+
+  word = word_around(span, text, is_letter)
+  CutWord {
+    head: text[..word.start],
+    before: text[word.start..span.start],
+    middle: span.text_in(text),
+    after: text[span.end..word.end],
+    tail: text[word.end..],
+  }
+}
+
+internal fn CutWord.text(self) -> Text { @before + @middle + @after }
+
+internal fn CutWord.without_middle(self) -> Text { @before + @after }
+
+internal fn CutWord.span(self) -> Span {
+  Span(@head.size, @head.size + @before.size + @middle.size + @after.size)
+}

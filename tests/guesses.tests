@@ -26,3 +26,37 @@ test "a word that a key joins to mine isn't input" {
   expect committed_after(["<on|> on tge", "<onon|> on the"]) == "onon on the"
   expect committed_after(["ko ông <|ông>", "không <ông|ông>"]) == "không ôngông"
 }
+
+test "dragged text is old, wherever the underline is" {
+  expect committed_after(["[one] two", "two <[one]>"]) == "two one"
+  expect committed_after(["te[h]", "t<h|>e"]) == "the"
+}
+
+test "letters are new if the edit removes none like them, apart from selected ones" {
+  expect committed_after(["teh |", "the <c|>"]) == "the "
+  expect committed_after(["[cat]", "a <t|>"]) == "a "
+  expect committed_after(["[to] ty", "[to] <thank> you"]) == "to thank you"
+}
+
+test "letters are old if they were shown already" {
+  expect committed_after(["<alot|>", "a <lot|>"]) == "a lot"
+  expect committed_after(["teh|", "the <h|>"]) == "the "
+}
+
+test "letters are old if the editor would miss them" {
+  expect committed_after(["im|", "I <am|>"]) == "I am"
+  expect committed_after(["<helo|>", "<hel|>", "hel <on|>"]) == "hel "
+  expect committed_after(["| i", "<i|> I"]) == " I"
+  expect committed_after(["omw any  |", "on my way <any|>"]) == "on my way any"
+  expect committed_after(["im| a isat", "I <a|> a is at"]) == "I a a is at"
+  expect committed_after(["whiat|", "what <i|>"]) == "what "
+  expect committed_after(["alot |", "a <lot|>"]) == "a lot"
+}
+
+test "letters are old if the word that they may have come from needs them" {
+  expect committed_after(["<く|>は、母", "<|は>、はは"]) == "は、はは"
+  expect committed_after(["hi| on omw", "hi <ot|n> on my way"]) == "hi otn on my way"
+  expect committed_after(["thx you |", "thank you <you|>"]) == "thank you you"
+  expect committed_after(["i |", "I <i|>"]) == "I "
+  expect committed_after(["teh so |", "the so <so|>"]) == "the so "
+}
