@@ -1,4 +1,4 @@
-// Rough comparisons of texts, for telling old letters from new ones when no selection does.
+// Rough comparisons of texts, which the guesses about old letters share. Nothing is decided here.
 
 import unicode
 

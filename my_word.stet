@@ -1,6 +1,8 @@
 // One simple rule for a report that changes another word while I'm working in mine, and can't be
 // taken apart. A correction may supply any letter, and a key may rewrite one, so spelling can't
-// show whether the underlined text is new.
+// show whether the underlined text is new. So it's committed if it shares a letter with my word, as
+// in `ko <ngu|>`, `không <ngủ|>`. The exception is one character after my word and a space, which
+// is how the next word starts: `tge to|`, `the to <t|>`.
 
 import unicode
 
@@ -16,7 +18,8 @@ internal type Verdict = commit | wait
 // Returns none if the rule says nothing about this report. After a tap outside the underline I have
 // two words, and old letters may come from either.
 internal fn verdict(committed: Str, shown: Field, field: Field) -> Verdict? {
-  // If one key explains it all, then nothing was corrected, and the selections show what's new.
+  // If one key explains it all, then nothing was corrected, and the selections show what's new, as
+  // in `[to <o]>`, `a <o|>`.
   if field.text != shown.text and keystrokes.find(shown, field) is not none { return none }
 
   at_caret = by_caret(shown, field)
@@ -25,7 +28,8 @@ internal fn verdict(committed: Str, shown: Field, field: Field) -> Verdict? {
   by_underline(committed, shown.text, underline, field) else at_caret
 }
 
-// The underline may cover only part of the word. In text without spaces it's all there is to go by.
+// The underline may cover only part of the word, as in `ko ng<u|>`. In text without spaces it's all
+// there is to go by.
 fn by_underline(committed: Str, shown: Str, underline: Span, field: Field) -> Verdict? {
   proved require underline.is_in(shown)
 
@@ -66,7 +70,8 @@ fn is_input_after(word: Span, old_text: Str, composing: Span, text: Str) -> Bool
   (head, space) = unicode.split_suffix_where(text[..composing.start], is_space)
   if word.is_empty() or not is_one_character(input) or not is_one_character(space) { return false }
 
-  // The `u` of `you` isn't my word `u`. But my word may have been joined to the one before.
+  // The `u` of `you` isn't my word in `thx u|`, `thank you <u|>`. But my word may have been joined
+  // to the one before.
   before = head.strip_suffix(word.text_in(old_text)) else return false
   joined = trailing_word(before, is_spaced_letter)
   if not old_text[..word.start].trim_end().ends_with(joined) { return false }
@@ -74,8 +79,8 @@ fn is_input_after(word: Span, old_text: Str, composing: Span, text: Str) -> Bool
   not may_start_old_word(input, old_text[word.end..], text[composing.end..])
 }
 
-// Whether a tap or a deletion may have left the underline on the first letter of an old word.
-// `old_tail` was after my word, and `tail` is after the underline.
+// Whether a tap or a deletion may have left the underline on the first letter of an old word, as in
+// `tge to| the`, `the to <t|>he`. `old_tail` was after my word, and `tail` is after the underline.
 fn may_start_old_word(input: Str, old_tail: Str, tail: Str) -> Bool {
   if tail.trim_start() == old_tail.trim_start() { return false }
 

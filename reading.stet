@@ -1,4 +1,18 @@
-// Reads one report, to see what it commits and what goes on waiting.
+// Reads one report, to see what it commits and what goes on waiting. The steps go from the surest
+// evidence to the weakest, and the first that fits decides. In the examples, `|` is the caret,
+// `[…]` is selected and `<…>` is underlined.
+//
+// 1. A key in the underlined word, with a correction beside it, is taken apart (`before_key`, in
+//    corrections_beside.stet). This is first because it loses nothing and commits nothing early.
+//    `Tracker.update` does it, and then each half takes the steps below.
+// 2. A key or a drag away from the underline is committed alone (`key_elsewhere`). The selections
+//    show just where it was.
+// 3. So is a change that no key explains, if the same input is still underlined (`change_beside`).
+// 4. If the underline itself shows what's input, that waits and the rest is committed
+//    (`settled_part`). Nearly every report ends here.
+// 5. Otherwise text has changed outside an underline that may hold both old letters and new ones
+//    (`without_new_letters`). The rule about my word decides if it can (my_word.stet), and the
+//    guesses from spelling if it can't (spelling.stet).
 
 part of tracker
 
@@ -49,27 +63,6 @@ fn Tracker.change_beside(self, field: Field) -> Reading? {
   }
 }
 
-// Returns where the last change left the selection, once a report that gives no edit is counted.
-fn Tracker.before_taps_with(self, field: Field) -> Span {
-  if @is_tap(field) { @before_taps } else { field.selection }
-}
-
-// Whether the report only moves the selection. Some keyboards move the underline along with it, and
-// that counts too if a key or a drag is waiting, since its place is already known.
-fn Tracker.is_tap(self, field: Field) -> Bool {
-  field.text == @shown.text
-    and (field.composing == @shown.composing or @as_last_edited(field) is not none)
-}
-
-// Returns what keys have changed once this report is counted, if keys explain all of it.
-fn Tracker.touched_in(self, field: Field) -> Touched? {
-  if field.text == @shown.text { return @touched }
-
-  if @touched is some(earlier) { return earlier.with_key(@shown, field) }
-  is_first = @shown.text == @committed.text and @shown.selection == @committed.selection
-  if is_first { Touched.by_one_key(@shown, field) } else { none }
-}
-
 // Returns the committed field with a change that was made beside a composition that goes on.
 fn Tracker.with_change_beside(self, field: Field) -> Field? {
   claim if result is some(settled) {
@@ -93,23 +86,6 @@ fn Tracker.with_change_beside(self, field: Field) -> Field? {
   if settled.text == field.text { none } else { settled }
 }
 
-// Puts back the committed text that the last report's underline stood in for, and its selection.
-fn Tracker.with_piece_restored(self, field: Field) -> Field? {
-  composing = try field.composing
-  Composition { underline, piece } = try @composition()
-  old_letters = try @committed.text.slice(piece.start, piece.end)
-  text = field.text[..composing.start] + old_letters + field.text[composing.end..]
-
-  was = if piece.covers(@committed.selection) {
-    @committed.selection
-  } else {
-    Span.caret(piece.end)
-  }
-
-  selection = was.shifted(composing.start - underline.start)
-  if selection.is_in(text) { Field.settled(text, selection) } else { none }
-}
-
 // Returns the field without its provisional input, or none if all that changed is provisional.
 fn Tracker.settled_part(self, field: Field, touched: Touched?) -> Field? {
   composing = field.composing else return @as_keyboard_left_it(field)
@@ -120,9 +96,15 @@ fn Tracker.settled_part(self, field: Field, touched: Touched?) -> Field? {
   // In repeated text, a cancel could pass for a commit that the next composition happens to undo.
   if @is_back_at_start(field) { return field }
 
+  // The last composition is committed, and this one waits: `|`, `<ㅋ|>`, `ㅋ<ㅋ|>`.
   if has_moved_on(@shown, field, composing) { return @shown }
+
+  // Only underlined text has changed, so it all waits.
   if around(composing, field.text).fits(@committed.text, field.text) { return none }
+
+  // A word that stays selected holds no input: `<[cat]> dog`, `- <[cat]> dog`.
   if composing == field.selection and @stays_selected(field) { return field }
+
   @without_new_letters(field, composing, touched)
 }
 
@@ -130,12 +112,12 @@ fn Tracker.settled_part(self, field: Field, touched: Touched?) -> Field? {
 fn Tracker.without_new_letters(self, field: Field, composing: Span, touched: Touched?) -> Field {
   proved require composing.is_in(field.text)
 
-  all = @as_last_edited(field) else field
-  change = infer(@committed, all) else return all
-  stretch = touched?.in_place_of(change, @committed, all)
+  edited = @as_last_edited(field) else field
+  change = infer(@committed, edited) else return edited
+  stretch = touched?.in_place_of(change, @committed, edited)
 
   // Dragged text is old, though it may be underlined as it lands: `[one] two`, `two <[one]>`.
-  if stretch is none and change.label == :drag { return all }
+  if stretch is none and change.label == :drag { return edited }
 
   // The rule comes before the guesses, since a correction can supply any letter and fool those.
   new_letters = match my_word.verdict(@committed.text, @shown, field) {
@@ -143,7 +125,7 @@ fn Tracker.without_new_letters(self, field: Field, composing: Span, touched: Tou
     some(:wait) => composing
     none => {
       report = Report {
-        field: all,
+        field: edited,
         underline: composing,
         last: Place { text: @shown.text, span: @shown.composing else @committed.selection },
         committed: @committed,
@@ -154,7 +136,7 @@ fn Tracker.without_new_letters(self, field: Field, composing: Span, touched: Tou
     }
   }
 
-  input = new_letters else return all
+  input = new_letters else return edited
   Field.settled(without(field.text, input), Span.caret(input.start))
 }
 
@@ -175,4 +157,42 @@ fn has_moved_on(shown: Field, field: Field, composing: Span) -> Bool {
   if previous.is_empty() or not splice.fits(shown.text, field.text) { return false }
   replaced = splice.span_in(shown.text)
   replaced.end <= previous.start or previous.end <= replaced.start
+}
+
+// Puts back the committed text that the last report's underline stood in for, and its selection.
+fn Tracker.with_piece_restored(self, field: Field) -> Field? {
+  composing = try field.composing
+  Composition { underline, piece } = try @composition()
+  old_letters = try @committed.text.slice(piece.start, piece.end)
+  text = field.text[..composing.start] + old_letters + field.text[composing.end..]
+
+  was = if piece.covers(@committed.selection) {
+    @committed.selection
+  } else {
+    Span.caret(piece.end)
+  }
+
+  selection = was.shifted(composing.start - underline.start)
+  if selection.is_in(text) { Field.settled(text, selection) } else { none }
+}
+
+// Returns what keys have changed once this report is counted, if keys explain all of it.
+fn Tracker.touched_in(self, field: Field) -> Touched? {
+  if field.text == @shown.text { return @touched }
+
+  if @touched is some(earlier) { return earlier.with_key(@shown, field) }
+  is_first = @shown.text == @committed.text and @shown.selection == @committed.selection
+  if is_first { Touched.by_one_key(@shown, field) } else { none }
+}
+
+// Returns where the last change left the selection, once a report that gives no edit is counted.
+fn Tracker.before_taps_with(self, field: Field) -> Span {
+  if @is_tap(field) { @before_taps } else { field.selection }
+}
+
+// Whether the report only moves the selection. Some keyboards move the underline along with it, and
+// that counts too if a key or a drag is waiting, since its place is already known.
+fn Tracker.is_tap(self, field: Field) -> Bool {
+  field.text == @shown.text
+    and (field.composing == @shown.composing or @as_last_edited(field) is not none)
 }
