@@ -2,7 +2,8 @@
 
 import typist { Edit, Field, Span, Tracker }
 
-import ./notation { field, tracked }
+import ./correcting { Correction }
+import ./notation { committed_after, field, tracked }
 import ./samples { picked, selections }
 
 test "a key goes on waiting when a correction comes with it" {
@@ -37,35 +38,28 @@ test "a correction in the report that commits my input is one edit with it" {
     == ["composition: t(eh big ca→he big car)t"]
 }
 
-// Whether the editor has all of the last state's text.
-fn is_all_committed(states: [Str]) -> Bool {
-  var tracker = Tracker(field(states[0]))
-  for state in states[1..] { _ = tracker.update(field(state)) }
-  tracker.committed.text == tracker.shown.text
-}
-
 test "a report that can't be taken apart is all committed" {
-  // There's a correction on each side.
-  expect is_all_committed(["teh <hel|o> teh", "the <hell|o> the"])
-  expect is_all_committed(["omw <|on> teh", "on my way <|n> the"])
-  expect is_all_committed(["hve <a|> teh", "have <a|> the"])
-
-  // Text that's only added before the underline might have been committed from it.
-  expect is_all_committed(["hi <hel|o>", "hi there <hell|o>"])
-
-  // The underline is new, or has moved.
-  expect is_all_committed(["teh hel|o", "the <hell|o>"])
-  expect is_all_committed(["i I|", "I <It|>"])
-  expect is_all_committed(["12 <3|>45", "12k <3|>5"])
-  expect is_all_committed(["omw a|", "on my way <an|>"])
-  expect is_all_committed(["<hel|>o teh", "<hell|o> the"])
-  expect is_all_committed(["teh cat|", "teh cat<c|>", "the <catc|>"])
-  expect is_all_committed(["teh <a|lot>", "the a <|lot>"])
-
-  // The correction is in the word itself.
-  expect is_all_committed(["<alot|>", "a <lots|>"])
-  expect is_all_committed(["<isat|>", "is <a|>"])
-  expect is_all_committed(["teh <recieve|>", "the <receive|>"])
+  states: List<Str> = each(
+    // There's a correction on each side.
+    ["teh <hel|o> teh", "the <hell|o> the"],
+    ["omw <|on> teh", "on my way <|n> the"],
+    ["hve <a|> teh", "have <a|> the"],
+    // Text that's only added before the underline might have been committed from it.
+    ["hi <hel|o>", "hi there <hell|o>"],
+    // The underline is new, or has moved.
+    ["teh hel|o", "the <hell|o>"],
+    ["i I|", "I <It|>"],
+    ["12 <3|>45", "12k <3|>5"],
+    ["omw a|", "on my way <an|>"],
+    ["<hel|>o teh", "<hell|o> the"],
+    ["teh cat|", "teh cat<c|>", "the <catc|>"],
+    ["teh <a|lot>", "the a <|lot>"],
+    // The correction is in the word itself.
+    ["<alot|>", "a <lots|>"],
+    ["<isat|>", "is <a|>"],
+    ["teh <recieve|>", "the <receive|>"],
+  )
+  expect committed_after(states) == field(states[states.size - 1]).text
 }
 
 test "letters that leave the underline don't pass for a deletion and a correction" {
@@ -86,16 +80,18 @@ test "new input goes on waiting, though the correction before it dropped one of 
   expect tracked(["i|", "I <think|>"]) == ["correction: (i→I )"]
 }
 
-table Correction | wrong: Str   | right: Str {
-  swap           | "teh"        | "the"
-  longer         | "helo"       | "hello"
-  shorter        | "helllo"     | "hello"
-  capital        | "i"          | "I"
-  apostrophe     | "dont"       | "don’t"
-  split          | "alot"       | "a lot"
-  join           | "some thing" | "something"
-  shortcut       | "omw"        | "on my way"
-}
+const corrections: List<Correction> = [
+  :swap,
+  :longer,
+  :shorter,
+  :capital,
+  :apostrophe,
+  :split,
+  :join,
+  :on_my_way,
+]
+
+type ListedCorrection = Correction where corrections.has(it)
 
 table Word        | text: Str {
   one_letter      | "a"
@@ -155,7 +151,7 @@ fn expect_taken_apart(inputs: [Input], key: Key, correction: Correction, side: S
 }
 
 test "any key and a correction give the edits that they would in two reports" {
-  correction = each(Correction.all)
+  correction = each(corrections)
   side = each(Side.left, :right)
   for word in Word.all {
     for selection in selections(word.text) {
@@ -175,7 +171,7 @@ test "any key and a correction give the edits that they would in two reports, af
   pick: u8,
   earlier: Actions,
   key: Key,
-  correction: Correction,
+  correction: ListedCorrection,
   side: Side,
 ) {
   var input = Input { text: word.text, selection: picked(word.text, pick) }

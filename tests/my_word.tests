@@ -2,8 +2,9 @@
 
 import typist { Field, Span, Tracker }
 
+import ./correcting { Correction, Layout, Sides, Style, expect_kept, sides_of }
 import ./notation { committed_after, field, reported, tracked, waiting }
-import ./samples { code_point_breaks, has_in_order }
+import ./samples { code_point_breaks }
 
 test "a report is all committed if its underlined text shares a letter with my word" {
   (start, both) = each(
@@ -64,63 +65,25 @@ test "a key over a selection corrects nothing, though it changes another word" {
   expect tracked(["[to <o]>", "a <o|>", "a |"]) == ["replacement: (to o→a )"]
 }
 
-table Correction | wrong: Str | right: Str {
-  typo           | "tge"      | "the"
-  shorter        | "helllo"   | "hello"
-  english        | "omw"      | "on my way"
-  french         | "stp"      | "s'il te plaît"
-  vietnamese     | "ko"       | "không"
-  korean         | "ㄱㅅ"     | "감사합니다"
-  korean_split   | "않돼"     | "안 돼"
-  japanese       | "母"       | "はいはは"
-}
+const corrections: List<Correction> = [
+  :typo,
+  :shorter,
+  :on_my_way,
+  :french,
+  :vietnamese,
+  :korean,
+  :korean_split,
+  :japanese,
+]
+
+const layouts: List<Layout> = [:before, :after, :before_comma, :twice]
 
 // The corrections supply their letters, and none ends in one of them, which is README.md's limit.
 const words: List<Text> = ["to", "and", "my", "le", "ngu", "ha", "다음", "안녕", "はい"]
 
-// What's on each side of my word, before the report and after it.
-data Sides { old_head: Text = "", old_tail: Text = "", head: Text = "", tail: Text = "" }
-
-fn sides_of(correction: Correction) -> List<Sides> {
-  wrong = correction.wrong
-  right = correction.right
-  [
-    Sides { old_head: "{wrong} ", head: "{right} " },
-    Sides { old_tail: " {wrong}", tail: " {right}" },
-    Sides { old_head: "{wrong}, so ", old_tail: " so", head: "{right}, so ", tail: " so" },
-    Sides { old_head: "{wrong} ", old_tail: " {wrong}", head: "{right} ", tail: " {right}" },
-  ]
-}
-
-// How much of the caret's word the keyboard underlines.
-type Style = nothing | whole_word | up_to_caret
-
-fn Style.field(self, head: Str, word: Str, caret: Int, tail: Str) -> Field {
-  underline = Span(head.size, head.size + if self == :whole_word { word.size } else { caret })
-  is_underlined = self != :nothing and not underline.is_empty()
-  Field(
-    head + word + tail,
-    Span.caret(head.size + caret),
-    if is_underlined { underline } else { none },
-  )
-}
-
-// The key replaces `removed`, which is a part of the word at the caret.
-fn expect_kept(sides: Sides, word: Str, caret: Int, removed: Span, inserted: Str) {
-  keyed = word[..removed.start] + inserted + word[removed.end..]
-  for old_style in Style.all {
-    for style in [Style.whole_word, :up_to_caret] {
-      var tracker = Tracker(old_style.field(sides.old_head, word, caret, sides.old_tail))
-      _ = tracker.update(style.field(sides.head, keyed, removed.start + inserted.size, sides.tail))
-      expect tracker.committed.text.strip_prefix(sides.head)?.strip_suffix(sides.tail) is some(kept)
-        and has_in_order(kept, word[..removed.start] + word[removed.end..])
-    }
-  }
-}
-
 test "the editor keeps my word's old letters, in any script, even if the key rewrites one" {
   set_time_limit(120s)
-  sides = each(sides_of(each(Correction.all)))
+  sides = sides_of(each(corrections), each(layouts))
   for word in words {
     stops = code_point_breaks(word)
     for index, caret in stops {
@@ -140,7 +103,7 @@ fn expect_joined(start: Field, sides: Sides, left: Str, right: Str) {
 }
 
 test "the editor keeps the old letters of two words that a key joins, in any script" {
-  sides = each(sides_of(each(Correction.all)))
+  sides = sides_of(each(corrections), each(layouts))
   for word in words {
     after_mine = Style.whole_word.field(sides.old_head, "it", 2, " {word}{sides.old_tail}")
     expect_joined(after_mine, sides, "it", word)
@@ -151,7 +114,7 @@ test "the editor keeps the old letters of two words that a key joins, in any scr
 
 test "any character after my word and a space goes on waiting, whatever correction comes with it" {
   set_time_limit(120s)
-  sides = each(sides_of(each(Correction.all)))
+  sides = sides_of(each(corrections), each(layouts))
   for word in words {
     for input in (word + "tlx").char_list().map(char => "{char}") {
       for style in Style.all {

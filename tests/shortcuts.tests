@@ -1,9 +1,9 @@
 // Reports in which a correction supplies the letters of the underlined word, or spells it again.
 
-import typist { Field, Span, Tracker }
+import typist { Span, Tracker }
 
+import ./correcting { Correction, Layout, Style, expect_kept, sides_of }
 import ./notation { committed_after, field, tracked }
-import ./samples { has_in_order }
 
 test "a report is all committed if its correction spells the underlined word again" {
   expect tracked(["o|n omw", "<ot|n> in my way"]) == ["other: o(n omw→tn in my way)"]
@@ -60,81 +60,27 @@ test "new input goes on waiting after a word that's like it" {
   expect committed_after(["wanna to|", "want to <t|>"]) == "want to "
 }
 
-table Correction | wrong: Str | right: Str {
-  swap           | "teh"      | "the"
-  longer         | "helo"     | "hello"
-  shorter        | "helllo"   | "hello"
-  split          | "alot"     | "a lot"
-  on_my_way      | "omw"      | "on my way"
-  thank_you      | "thx"      | "thank you"
-  i_am           | "im"       | "I am"
-}
+const corrections: List<Correction> = [
+  :swap,
+  :longer,
+  :shorter,
+  :split,
+  :on_my_way,
+  :thank_you,
+  :i_am,
+]
+
+const one_side: List<Layout> = [:before, :after, :far_before, :far_after]
+const both_sides: List<Layout> = [:before_and_typo, :typo_and_after]
 
 // They're in the corrections, or made of their letters. A key may join the two in the last ones.
 const phrases: List<Text> = [
   "on", "my", "way", "the", "a", "lot", "you", "am", "no", "ooo", "hello", "a you", "so on", "an a",
 ]
 
-// What's on each side of the phrase, before the report and after it.
-data Sides { old_head: Text = "", old_tail: Text = "", head: Text = "", tail: Text = "" }
-
-fn sides_of(correction: Correction) -> List<Sides> {
-  wrong = correction.wrong
-  right = correction.right
-  [
-    Sides { old_head: "{wrong} ", head: "{right} " },
-    Sides { old_tail: " {wrong}", tail: " {right}" },
-    Sides { old_head: "{wrong} so ", old_tail: " so", head: "{right} so ", tail: " so" },
-    Sides { old_head: "so ", old_tail: " so {wrong}", head: "so ", tail: " so {right}" },
-    Sides { old_head: "{wrong} ", old_tail: " teh", head: "{right} ", tail: " the" },
-    Sides { old_head: "teh ", old_tail: " {wrong}", head: "the ", tail: " {right}" },
-  ]
-}
-
-// How much of the caret's word the keyboard underlines.
-type Style = nothing | whole_word | up_to_caret
-
-fn Style.field(self, text: Str, caret: Int) -> Field {
-  start = (text[..caret].find_last(' ') else -1) + 1
-  end = if self == :whole_word { caret + text[caret..].find_or_end(' ') } else { caret }
-  Field(
-    text,
-    Span.caret(caret),
-    if self == :nothing or start == end { none } else { Span(start, end) },
-  )
-}
-
-// This is README.md's limit: one letter is taken for new after a word that's the same as mine.
-fn is_after_repeated_word(both: Field, before: Field) -> Bool {
-  mine = before.composing else return false
-  underline = both.composing else return false
-  underline.end - underline.start == 1
-    and " {both.text[..underline.start]}".ends_with(" {before.text[mine.start..mine.end]} ")
-}
-
-// The key replaces `removed`, which is a part of the phrase at the caret.
-fn expect_kept(sides: Sides, phrase: Str, caret: Int, removed: Span, inserted: Str) {
-  old_text = sides.old_head + phrase + sides.old_tail
-  text = sides.head + phrase[..removed.start] + inserted + phrase[removed.end..] + sides.tail
-  old_caret = sides.old_head.size + caret
-  old_letters = phrase[..removed.start] + phrase[removed.end..]
-  for old_style in Style.all {
-    for style in [Style.whole_word, :up_to_caret] {
-      both = style.field(text, sides.head.size + removed.start + inserted.size)
-      if is_after_repeated_word(both, Style.whole_word.field(old_text, old_caret)) { continue }
-
-      var tracker = Tracker(old_style.field(old_text, old_caret))
-      _ = tracker.update(both)
-      document = tracker.committed.text
-      expect document.strip_prefix(sides.head)?.strip_suffix(sides.tail) is some(between)
-        and has_in_order(between, old_letters)
-    }
-  }
-}
-
 test "the editor keeps every old letter, whatever key comes with whatever correction" {
   set_time_limit(120s)
-  sides = each(sides_of(each(Correction.all)))
+  sides = sides_of(each(corrections), each(one_side + both_sides))
   for phrase in phrases {
     for caret in 0..=phrase.size {
       for key in ["", "t", "o", "n", " ", "xyz"] {
@@ -153,12 +99,10 @@ test "the editor keeps every old letter, whatever key comes with whatever correc
 }
 
 test "input between spaces goes on waiting, whatever correction comes with it" {
-  sides = each(sides_of(each(Correction.all))[..4])
+  sides = sides_of(each(corrections), each(one_side))
   for input in ["o", "a", "on", "my", "you", "way"] {
-    var tracker = Tracker(Style.nothing.field(sides.old_head + sides.old_tail, sides.old_head.size))
-    _ = tracker.update(
-      Style.whole_word.field(sides.head + input + sides.tail, sides.head.size + input.size)
-    )
+    var tracker = Tracker(Style.nothing.field(sides.old_head, "", 0, sides.old_tail))
+    _ = tracker.update(Style.whole_word.field(sides.head, input, input.size, sides.tail))
     expect tracker.committed.text == sides.head + sides.tail
   }
 }
