@@ -5,6 +5,7 @@ import typist { Edit, Field, Span, Tracker }
 import ./correcting { Correction }
 import ./notation { committed_after, field, tracked }
 import ./samples { picked, selections }
+import ./typing { Key, Word }
 
 test "a key goes on waiting when a correction comes with it" {
   typed: List<Str> = ["teh hel|o", "teh <hel|o>", "the <hell|o>"]
@@ -93,7 +94,7 @@ const corrections: List<Correction> = [
 
 type ListedCorrection = Correction where corrections.has(it)
 
-table Word        | text: Str {
+table Sample      | text: Str {
   one_letter      | "a"
   misspelled      | "helo"
   repeated        | "ooo"
@@ -101,48 +102,35 @@ table Word        | text: Str {
   accented        | "lét"
 }
 
-table Key        | text: Str {
-  o              | "o"
-  e              | "e"
-  paste          | "ll"
-  backspace      | ""
-  forward_delete | ""
+table Press      | key: Key {
+  o              | :insert("o")
+  e              | :insert("e")
+  paste          | :insert("ll")
+  backspace      | :backspace
+  forward_delete | :forward_delete
 }
 
 type Side = left | right
 
-// What's underlined, and the selection within it.
-data Input { text: Text, selection: Span }
-
-fn Input.after(self, key: Key) -> Input {
-  var head = copy @text[..@selection.start], tail = @text[@selection.end..]
-  if @selection.is_empty() and key == :backspace { _ = head.pop() }
-  if @selection.is_empty() and key == :forward_delete { _ = tail.next_char() }
-  Input { text: head + key.text + tail, selection: Span.caret(head.size + key.text.size) }
-}
-
-fn Input.beside(self, other: Str, side: Side) -> Field {
-  head = if side == :left { "so {other} " } else { "" }
-  tail = if side == :right { " {other} so" } else { "" }
-  selection = Span(head.size + @selection.start, head.size + @selection.end)
-  Field(head + @text + tail, selection, Span(head.size, head.size + @text.size))
+fn beside(word: Word, other: Str, side: Side) -> Field {
+  if side == :left { word.between("so {other} ", "") } else { word.between("", " {other} so") }
 }
 
 // The key comes after the last of the inputs.
-fn expect_taken_apart(inputs: [Input], key: Key, correction: Correction, side: Side) {
-  var together = Tracker(inputs[0].beside(correction.wrong, side))
+fn expect_taken_apart(inputs: [Word], key: Key, correction: Correction, side: Side) {
+  var together = Tracker(beside(inputs[0], correction.wrong, side))
   for input in inputs {
-    expect together.update(input.beside(correction.wrong, side)) is none
+    expect together.update(beside(input, correction.wrong, side)) is none
   }
 
   input = inputs[inputs.size - 1]
-  typed = input.after(key)
+  typed = input.pressed(key)
   if input.text.is_empty() or typed.text == input.text { return }
 
   var apart = copy together
-  both = typed.beside(correction.right, side)
-  expect together.update(both) == apart.update(input.beside(correction.right, side))
-  expect together.committed.text == inputs[0].beside(correction.right, side).text
+  both = beside(typed, correction.right, side)
+  expect together.update(both) == apart.update(beside(input, correction.right, side))
+  expect together.committed.text == beside(inputs[0], correction.right, side).text
   expect apart.update(both) is none
   expect together.committed == apart.committed
 
@@ -153,37 +141,37 @@ fn expect_taken_apart(inputs: [Input], key: Key, correction: Correction, side: S
 test "any key and a correction give the edits that they would in two reports" {
   correction = each(corrections)
   side = each(Side.left, :right)
-  for word in Word.all {
-    for selection in selections(word.text) {
-      for key in Key.all {
-        expect_taken_apart([Input { text: word.text, selection }], key, correction, side)
+  for sample in Sample.all {
+    for selection in selections(sample.text) {
+      for press in Press.all {
+        expect_taken_apart([Word { text: sample.text, selection }], press.key, correction, side)
       }
     }
   }
 }
 
-type Action = press(Key) | tap(u8)
+type Action = press(Press) | tap(u8)
 
 type Actions = List<Action> where it.size <= 5
 
 test "any key and a correction give the edits that they would in two reports, after other keys" (
-  word: Word,
+  sample: Sample,
   pick: u8,
   earlier: Actions,
-  key: Key,
+  last: Press,
   correction: ListedCorrection,
   side: Side,
 ) {
-  var input = Input { text: word.text, selection: picked(word.text, pick) }
-  var inputs: List<Input> = [input]
+  var input = Word { text: sample.text, selection: picked(sample.text, pick) }
+  var inputs: List<Word> = [input]
   for action in earlier {
     match action {
-      :press(pressed) => input = input.after(pressed)
-      :tap(place) => input.selection = picked(input.text, place)
+      :press(pressed) => input = input.pressed(pressed.key)
+      :tap(place) => input = input.tapped(place)
     }
 
     inputs.push(input)
   }
 
-  expect_taken_apart(inputs, key, correction, side)
+  expect_taken_apart(inputs, last.key, correction, side)
 }

@@ -4,6 +4,7 @@ import typist { Field, Received, Span, Tracker }
 
 import ./notation { field, replacing, reported, tracked, waiting }
 import ./samples { picked, selections, texts_of }
+import ./typing { Key, Word, shifted }
 
 test "a key elsewhere is reported where I made it, and my input goes on waiting" {
   var tracker = waiting(["| one two book", "<hi|> one two book", "<hi> one two bo|ok"])
@@ -63,12 +64,9 @@ const compositions: List<List<Text>> = [
 // The text on each side of the word. The selection counts in the two of them, without the word.
 data Around { head: Text, tail: Text, selection: Span, is_in_head: Bool }
 
-fn shifted(span: Span, shift: Int) -> Span { Span(span.start + shift, span.end + shift) }
-
 // Returns the field with the word in its place, and the word's own selection.
 fn Around.in_word(self, word: Field) -> Field {
-  underline = word.composing.map(span => shifted(span, @head.size))
-  Field(@head + word.text + @tail, shifted(word.selection, @head.size), underline)
+  Word { text: word.text, selection: word.selection }.with_underline(word.composing, @head, @tail)
 }
 
 fn Around.outside(self, word: Field) -> Field {
@@ -116,27 +114,25 @@ fn composed(words: [Field], around: Around) -> Tracker {
   tracker
 }
 
-type Key = letter | space | paste | backspace | forward_delete
+table Press      | key: Key {
+  letter         | :insert("o")
+  space          | :insert(" ")
+  paste          | :insert("o k")
+  backspace      | :backspace
+  forward_delete | :forward_delete
+}
 
-// Returns none if the key would touch the word.
+// Returns none if the key would touch the word, or has nothing to delete.
 fn Around.after(self, key: Key) -> Around? {
-  var removed = @selection
-  if removed.is_empty() and key == :backspace { removed.start -= 1 }
-  if removed.is_empty() and key == :forward_delete { removed.end += 1 }
-  inserted = match key {
-    :letter => "o"
-    :space => " "
-    :paste => "o k"
-    :backspace | :forward_delete => ""
-  }
+  all = Word { text: @head + @tail, selection: @selection }
+  (removed, inserted) = all.effect_of(key)
+  if removed.is_empty() and inserted.is_empty() { return none }
 
   is_in_head = removed.end < @head.size
   if not is_in_head and removed.start <= @head.size { return none }
 
-  all = @head + @tail
-  text = (try all.slice(0, removed.start)) + inserted + (try all.slice(removed.end, all.size))
+  Word { text, selection } = all.replaced(removed, inserted)
   cut = if is_in_head { text.size - @tail.size } else { @head.size }
-  selection = Span.caret(removed.start + inserted.size)
   Around { head: text[..cut], tail: text[cut..], selection, is_in_head }
 }
 
@@ -154,21 +150,21 @@ test "any key that's clear of the underline gives the edit that it would without
   for side in texts_of(["o", " "], 3) {
     for selection in selections(side + side) {
       start = between(side, side).tapped(selection)
-      for key in Key.all {
-        if start.after(key) is some(keyed) { expect_apart(states, [start, keyed]) }
+      for press in Press.all {
+        if start.after(press.key) is some(keyed) { expect_apart(states, [start, keyed]) }
       }
     }
   }
 }
 
-type Presses = List<(u8, Key)> where it.size <= 6
+type Presses = List<(u8, Press)> where it.size <= 6
 
 test "so does any run of such keys, with taps between them" (pick: u8, presses: Presses) {
   var steps: List<Around> = [between("oo k ", " k oo")]
-  for (place, key) in presses {
+  for (place, press) in presses {
     last = steps[steps.size - 1]
     tapped = last.tapped(picked(last.head + last.tail, place))
-    if tapped.after(key) is some(keyed) { steps.extend([tapped, keyed]) }
+    if tapped.after(press.key) is some(keyed) { steps.extend([tapped, keyed]) }
   }
 
   expect_apart(compositions[Int(pick) % compositions.size], steps)

@@ -4,12 +4,7 @@ import typist { Edit, Field, Received, Span, Tracker }
 
 import ./notation { replacing }
 import ./samples { Piece, Pieces, code_point_breaks, joined, picked, selections }
-
-fn spliced(text: Str, removed: Span, inserted: Str) -> Text {
-  text[..removed.start] + inserted + text[removed.end..]
-}
-
-fn shifted(span: Span, shift: Int) -> Span { Span(span.start + shift, span.end + shift) }
+import ./typing { Word, shifted, spliced }
 
 fn place_of(letter: u8, text: Str) -> Int { text.bytes.find(letter) else panic("it's not there") }
 
@@ -144,34 +139,13 @@ type Action =
 
 type Actions = List<Action> where it.size <= 10
 
-// The selection counts from the start of the word.
-data Word { text: Text, selection: Span }
-
-fn Word.between(self, head: Str, tail: Str) -> Field {
-  Field(
-    head + @text + tail,
-    shifted(@selection, head.size),
-    shifted(Span(0, @text.size), head.size),
-  )
-}
-
-fn Word.keyed(self, removed: Span, inserted: Str) -> Word {
-  Word {
-    text: spliced(@text, removed, inserted),
-    selection: Span.caret(removed.start + inserted.size),
-  }
-}
-
-fn Word.after(self, action: Action) -> Word {
+fn after(word: Word, action: Action) -> Word {
   match action {
-    :tap(pick) => Word { text: @text, selection: picked(@text, pick) }
-    :press(piece) => @keyed(@selection, piece.text)
-    :backspace => {
-      start = code_point_breaks(@text).last_where(at => at < @selection.start) else 0
-      @keyed(if @selection.is_empty() { Span(start, @selection.end) } else { @selection }, "")
-    }
-    :convert(pieces) => @keyed(Span(0, @text.size), joined(pieces))
-    :edit_before(_, _) | :edit_after(_, _) => self
+    :tap(pick) => word.tapped(pick)
+    :press(piece) => word.pressed(:insert(piece.text))
+    :backspace => word.pressed(:backspace)
+    :convert(pieces) => word.replaced(Span(0, word.text.size), joined(pieces))
+    :edit_before(_, _) | :edit_after(_, _) => word
   }
 }
 
@@ -185,7 +159,7 @@ test "what's waiting ends up as if their edits had been there from the start" (
   var head = joined(around.0), tail = joined(around.1), words: List<Word> = [first]
   var tracker = Tracker(first.between(head, tail))
   for action in actions {
-    word = words[words.size - 1].after(action)
+    word = after(words[words.size - 1], action)
     words.push(word)
     match action {
       :edit_before(place, inserted) => {

@@ -2,7 +2,8 @@
 
 import typist { Edit, Field, Span, Tracker }
 
-import ./samples { Piece, Pieces, breaks, code_point_breaks, joined, picked, selections }
+import ./samples { Piece, Pieces, breaks, joined, picked, selections }
+import ./typing { Key, Word }
 
 type Action = tap(u8) | press(Piece) | backspace | forward_delete
 
@@ -13,44 +14,38 @@ const before = "x "
 const after = " y"
 
 // No key has changed the first `head` bytes of the word, or its last `tail` bytes.
-data Word { original: Text, text: Text, selection: Span, head: Int, tail: Int }
+data Session { original: Text, word: Word, head: Int, tail: Int }
 
-fn Word.new(text: Str, selection: Span) -> Word {
-  Word { original: text, text, selection, head: text.size, tail: text.size }
+fn Session.new(text: Str, selection: Span) -> Session {
+  Session { original: text, word: Word { text, selection }, head: text.size, tail: text.size }
 }
 
-fn shifted(span: Span) -> Span { Span(before.size + span.start, before.size + span.end) }
+fn Session.field(self, underline: Span?) -> Field { @word.with_underline(underline, before, after) }
 
-fn Word.field(self, underline: Span?) -> Field {
-  Field(before + @text + after, shifted(@selection), underline.map(span => shifted(span)))
-}
+fn Session.underlined(self) -> Field { @word.between(before, after) }
 
-fn Word.underlined(self) -> Field { @field(Span(0, @text.size)) }
-
-fn Word.act(edit self, action: Action) {
-  Span { start, end } = @selection
-  stops = if start == end { code_point_breaks(@text) } else { List<Int>() }
+fn Session.act(edit self, action: Action) {
   match action {
-    :tap(pick) => @selection = picked(@text, pick)
-    :press(piece) => @replace(@selection, piece.text)
-    :backspace => @replace(Span(stops.last_where(at => at < start) else start, end), "")
-    :forward_delete => @replace(Span(start, stops.first_where(at => at > end) else end), "")
+    :tap(pick) => @word = @word.tapped(pick)
+    :press(piece) => @press(:insert(piece.text))
+    :backspace => @press(:backspace)
+    :forward_delete => @press(:forward_delete)
   }
 }
 
-fn Word.replace(edit self, removed: Span, inserted: Str) {
-  text = @text[..removed.start] + inserted + @text[removed.end..]
-  if text != @text {
+fn Session.press(edit self, key: Key) {
+  (removed, inserted) = @word.effect_of(key)
+  keyed = @word.replaced(removed, inserted)
+  if keyed.text != @word.text {
     @head = min(@head, removed.start)
-    @tail = min(@tail, @text.size - removed.end)
+    @tail = min(@tail, @word.text.size - removed.end)
   }
 
-  @text = text
-  @selection = Span.caret(removed.start + inserted.size)
+  @word = keyed
 }
 
 // The part of the old text that the keys worked in, widened to whole characters of all the texts.
-fn Word.stretch(self, old_text: Str, others: [Text]) -> Span {
+fn Session.stretch(self, old_text: Str, others: [Text]) -> Span {
   starts = breaks(old_text).filter(at => others.all(text => breaks(text).has(at)))
   ends = breaks(old_text).filter(at => {
     others.all(text => breaks(text).has(at + text.size - old_text.size))
@@ -61,11 +56,11 @@ fn Word.stretch(self, old_text: Str, others: [Text]) -> Span {
   Span(start else panic("0 is a break"), end else panic("a text's end is a break"))
 }
 
-fn expect_within_stretch(edit tracker: Tracker, word: Word, field: Field) {
+fn expect_within_stretch(edit tracker: Tracker, session: Session, field: Field) {
   old_text = copy tracker.committed.text
   change = tracker.update(field) else return
-  others = [before + word.original + after, change.apply(old_text), field.text]
-  stretch = word.stretch(old_text, others)
+  others = [before + session.original + after, change.apply(old_text), field.text]
+  stretch = session.stretch(old_text, others)
   expect change.at == change.removed.start
   expect stretch.start <= change.removed.start and change.removed.end <= stretch.end
   if change.inserted.is_empty() {
@@ -75,21 +70,24 @@ fn expect_within_stretch(edit tracker: Tracker, word: Word, field: Field) {
 
 // Commits after each action in turn: by that action, by a report of its own, and by a tap
 // elsewhere.
-fn expect_one_narrow_edit(start: Word, actions: [Action]) {
-  var word = copy start, tracker = Tracker(start.underlined())
+fn expect_one_narrow_edit(start: Session, actions: [Action]) {
+  var session = copy start, tracker = Tracker(start.underlined())
   for action in actions {
-    word.act(action)
+    session.act(action)
     var by_action = copy tracker
-    expect_within_stretch(edit by_action, word, word.field(none))
+    expect_within_stretch(edit by_action, session, session.field(none))
 
-    expect tracker.update(word.underlined()) is none
-    elsewhere = Field(word.field(none).text, Span.caret(1), Span(0, 1))
-    for ending in [word.field(none), elsewhere] {
+    expect tracker.update(session.underlined()) is none
+    elsewhere = Field(session.field(none).text, Span.caret(1), Span(0, 1))
+    for ending in [session.field(none), elsewhere] {
       var ended = copy tracker
-      expect_within_stretch(edit ended, word, ending)
+      expect_within_stretch(edit ended, session, ending)
 
       // An empty underline is no word to leave, so a deleted space may go on waiting beside `x`.
-      if word.text.is_empty() { expect_within_stretch(edit ended, word, word.field(none)) }
+      if session.word.text.is_empty() {
+        expect_within_stretch(edit ended, session, session.field(none))
+      }
+
       expect ended.committed.text == ending.text
     }
   }
@@ -97,7 +95,7 @@ fn expect_one_narrow_edit(start: Word, actions: [Action]) {
 
 test "keys change nothing outside their stretch" (pieces: Pieces, pick: u8, actions: Actions) {
   text = joined(pieces)
-  expect_one_narrow_edit(Word(text, picked(text, pick)), actions)
+  expect_one_narrow_edit(Session(text, picked(text, pick)), actions)
 }
 
 test "keys change nothing outside their stretch, in any two places" {
@@ -114,25 +112,25 @@ test "keys change nothing outside their stretch, in any two places" {
   for second in keys {
     for selection in selections(text) {
       for pick in 0..selections("a{text}").size {
-        expect_one_narrow_edit(Word(text, selection), [first, :tap(u8(pick)), second])
+        expect_one_narrow_edit(Session(text, selection), [first, :tap(u8(pick)), second])
       }
     }
   }
 }
 
 // What the underline leaves is committed early, so there may be several edits.
-fn expect_narrow_edits(start: Word, actions: [Action], last_tap: u8) {
-  var word = copy start, tracker = Tracker(start.underlined())
+fn expect_narrow_edits(start: Session, actions: [Action], last_tap: u8) {
+  var session = copy start, tracker = Tracker(start.underlined())
   for action in actions {
-    word.act(action)
-    expect tracker.update(word.underlined()) is none
+    session.act(action)
+    expect tracker.update(session.underlined()) is none
   }
 
-  word.act(:tap(last_tap))
-  for underline in selections(word.text) {
+  session.act(:tap(last_tap))
+  for underline in selections(session.word.text) {
     var tapped = copy tracker
-    expect_within_stretch(edit tapped, word, word.field(underline))
-    expect_within_stretch(edit tapped, word, word.field(none))
+    expect_within_stretch(edit tapped, session, session.field(underline))
+    expect_within_stretch(edit tapped, session, session.field(none))
   }
 }
 
@@ -143,14 +141,18 @@ test "keys change nothing outside their stretch, wherever a tap moves the underl
   last_tap: u8,
 ) {
   text = joined(pieces)
-  expect_narrow_edits(Word(text, picked(text, pick)), actions, last_tap)
+  expect_narrow_edits(Session(text, picked(text, pick)), actions, last_tap)
 }
 
 test "keys inside a character keep to it, even if they're committed in two parts" {
   expect_narrow_edits(
-    Word("🇩\r🇩\u{301}", Span.caret(9)),
+    Session("🇩\r🇩\u{301}", Span.caret(9)),
     [:press(:carriage), :press(:half_flag)],
     0,
   )
-  expect_narrow_edits(Word("\u{200d}a", Span.caret(0)), [:press(:joiner), :press(:other_letter)], 0)
+  expect_narrow_edits(
+    Session("\u{200d}a", Span.caret(0)),
+    [:press(:joiner), :press(:other_letter)],
+    0,
+  )
 }
