@@ -78,7 +78,7 @@ test "on a clash their text wins, even if it's just what I had typed" {
   expect tracker.receive_text(text) == ReceivedText { change, received }
 }
 
-test "of edits that are equally small, the last is taken unless only the first spares my input" {
+test "of equally small edits, one that spares my input is taken, or the last if they're as good" {
   var settled = waiting(["a hel|o"])
   expect settled.receive_text("a hi helo")?.change == inserting(3, "i h")
 

@@ -1,4 +1,4 @@
-// A collaborator's edits, in generated fields and sessions.
+// A collaborator's edits, compared with slow models in generated fields and sessions.
 
 import typist { Edit, Field, Received, Span, Tracker }
 
