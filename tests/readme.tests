@@ -2,6 +2,14 @@ import typist { Field, Received, Span, Tracker, Utf16Edit }
 
 import ./notation { committed_after, field, inferred, tracked, waiting }
 
+test "the example of a live field in README.md is right" {
+  var tracker = Tracker(Field.from_utf16("I like ", Span.caret(7)))
+  expect tracker.update(Field.from_utf16("I like ね", Span.caret(8), Span(7, 8))) is none
+  expect tracker.update(Field.from_utf16("I like ねこ", Span.caret(9), Span(7, 9))) is none
+  change = tracker.update(Field.from_utf16("I like 猫", Span.caret(8))) else panic("it's committed")
+  expect "{change.label}: {change.apply("I like ")}" == "composition: I like 猫"
+}
+
 test "the table of labels in README.md is right" {
   expect inferred("a|aa", "aa|aa") == "typing: a(→a)aa"
   expect inferred("ab|", "abab|") == "paste: ab(→ab)"
