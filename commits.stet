@@ -3,15 +3,38 @@
 part of tracker
 
 // Commits the settled part of the report. The rest of it, if there is any, goes on waiting.
-fn Tracker.commit(self, take settled: Field, field: Field, touched: Touched?) -> Reading {
+// `if_no_edit` is what `before_taps` becomes if the committed text stays as it is.
+fn Tracker.commit(
+  self,
+  take settled: Field,
+  field: Field,
+  touched: Touched?,
+  if_no_edit: Span,
+) -> Reading {
   change = @edit_to(settled, field, @keys_behind(settled, field, touched))
+  before_taps = if change is none { if_no_edit } else { field.selection }
+  if settled.text == field.text {
+    committed = Field.settled(settled.text, field.selection)
+    return Reading { change, committed, touched: none, before_taps }
+  }
+
   held_back = if touched is none { none } else { Touched.held_back(settled, field) }
   committed = to_go_on_from(settled, field)
   Reading {
-    before_taps: if change is none { @before_taps_with(field) } else { field.selection },
     touched: Touched.by_one_key(committed, field) else held_back,
     change,
     committed,
+    before_taps,
+  }
+}
+
+// Commits a change beside a composition that goes on, such as a correction of an earlier word.
+fn Tracker.commit_beside(self, take settled: Field, field: Field) -> Reading {
+  Reading {
+    change: infer(@committed, settled),
+    touched: @touched?.moved(@shown, field, settled) else Touched.by_one_key(settled, field),
+    committed: settled,
+    before_taps: field.selection,
   }
 }
 

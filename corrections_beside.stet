@@ -45,16 +45,18 @@ internal fn keeps_input(old_text: Str, previous: Span, new_text: Str, composing:
   new_input = composing.text_in(new_text)
   if old_input.is_empty() { return false }
 
+  // Input that has lost letters may have left them outside: `teh <a|lot>`, `the a <|lot>`.
+  added = new_input.strip_prefix(old_input) else return false
+
   was = Surroundings.of(previous, old_text)
   now = Surroundings.of(composing, new_text)
   side = corrected_side(was, now) else return false
   match side {
-    // Input that has changed may have traded letters with that side: `<hel|>o teh`, `<hell|o> the`.
-    :after => new_input == old_input
+    // Input that has grown may have taken letters from that side: `<hel|>o teh`, `<hell|o> the`.
+    :after => added.is_empty()
     // It may have grown at its far end, as in `teh <cat|>`, `the <c|ats>`. But not by letters that
     // the corrected side has lost, since then the underline has moved: `teh am <a|>`, `the <am|>`.
-    :before => new_input.strip_prefix(old_input) is some(added)
-      and not has_lost_letter(added, was.head, now.head)
+    :before => not has_lost_letter(added, was.head, now.head)
       and not joined_words.is_in_grown_input(old_input, new_input, was.head)
   }
 }

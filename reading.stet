@@ -3,13 +3,14 @@
 // `[…]` is selected and `<…>` is underlined.
 //
 // 1. A key in the underlined word, with a correction beside it, is taken apart (`before_key`, in
-//    corrections_beside.stet). This is first because it loses nothing and commits nothing early.
+//    corrections_beside.stet). This is first, since it keeps the old word and the input both.
 //    `Tracker.update` does it, and then each half takes the steps below.
 // 2. A key or a drag away from the underline is committed alone (`key_elsewhere`). The selections
 //    show just where it was.
-// 3. So is a change that no key explains, if the same input is still underlined (`change_beside`).
-// 4. If the underline itself shows what's input, that waits and the rest is committed
-//    (`settled_part`). Nearly every report ends here.
+// 3. If the underline itself shows what's input, that waits and the rest is committed. Nearly every
+//    report ends here. This step and the next two are in `settled_in`.
+// 4. A change that no key explains is committed alone, if the same input is still underlined
+//    (`with_change_beside`). Its letters then needn't be told apart.
 // 5. Otherwise text has changed outside an underline that may hold both old letters and new ones
 //    (`without_new_letters`). The rule about my word decides if it can (my_word.stet), and the
 //    guesses from spelling if it can't (spelling.stet).
@@ -28,11 +29,12 @@ data Reading {
 fn Tracker.reading_of(self, field: Field) -> Reading {
   if @key_elsewhere(field) is some(reading) { return reading }
 
-  touched = @touched_in(field)
-  if touched is none and @change_beside(field) is some(reading) { return reading }
-  if @settled_part(field, touched) is some(settled) { return @commit(settled, field, touched) }
-
-  Reading { touched, before_taps: @before_taps_with(field) }
+  (touched, before_taps) = @after_keys_and_taps(field)
+  match @settled_in(field, touched) {
+    :nothing => Reading { touched, before_taps }
+    :change_beside(settled) => @commit_beside(settled, field)
+    :part(settled) => @commit(settled, field, touched, before_taps)
+  }
 }
 
 // Commits a key or a drag away from the underline, which is placed by the real selections.
@@ -52,15 +54,32 @@ fn Tracker.key_elsewhere(self, field: Field) -> Reading? {
   }
 }
 
-// Commits a change beside a composition that goes on, such as a correction of an earlier word.
-fn Tracker.change_beside(self, field: Field) -> Reading? {
-  settled = try @with_change_beside(field)
-  Reading {
-    change: infer(@committed, settled),
-    touched: @touched?.moved(@shown, field, settled) else Touched.by_one_key(settled, field),
-    committed: settled,
-    before_taps: field.selection,
+// What a report commits. Each case holds the field without the input that goes on waiting.
+type Settled = nothing | change_beside(Field) | part(Field)
+
+fn Tracker.settled_in(self, field: Field, touched: Touched?) -> Settled {
+  composing = field.composing else return :part(@as_keyboard_left_it(field))
+
+  // Android underlines whichever word the caret is in, which is no input at all.
+  if field.text == @committed.text and field.text == @shown.text { return :part(field) }
+
+  // In repeated text, a cancel could pass for a commit that the next composition happens to undo.
+  if @is_back_at_start(field) { return :part(field) }
+
+  // The last composition is committed, and this one waits: `|`, `<ㅋ|>`, `ㅋ<ㅋ|>`.
+  if has_moved_on(@shown, field, composing) { return :part(@shown) }
+
+  // Only underlined text has changed, so it all waits.
+  if around(composing, field.text).fits(@committed.text, field.text) { return :nothing }
+
+  // A word that stays selected holds no input: `<[cat]> dog`, `- <[cat]> dog`.
+  if composing == field.selection and @stays_selected(field) { return :part(field) }
+
+  if touched is none and @with_change_beside(field) is some(settled) {
+    return :change_beside(settled)
   }
+
+  :part(@without_new_letters(field, composing, touched))
 }
 
 // Returns the committed field with a change that was made beside a composition that goes on.
@@ -73,9 +92,6 @@ fn Tracker.with_change_beside(self, field: Field) -> Field? {
   }
 
   composing = try field.composing
-  if has_moved_on(@shown, field, composing) { return none }
-  if around(composing, field.text).fits(@committed.text, field.text) { return none }
-
   previous = try @shown.composing
   if not corrections_beside.keeps_input(@shown.text, previous, field.text, composing) {
     return none
@@ -84,28 +100,6 @@ fn Tracker.with_change_beside(self, field: Field) -> Field? {
   // If the underline holds no input, then all of the report is committed, selection and all.
   settled = try @with_piece_restored(field)
   if settled.text == field.text { none } else { settled }
-}
-
-// Returns the field without its provisional input, or none if all that changed is provisional.
-fn Tracker.settled_part(self, field: Field, touched: Touched?) -> Field? {
-  composing = field.composing else return @as_keyboard_left_it(field)
-
-  // Android underlines whichever word the caret is in, which is no input at all.
-  if field.text == @committed.text and field.text == @shown.text { return field }
-
-  // In repeated text, a cancel could pass for a commit that the next composition happens to undo.
-  if @is_back_at_start(field) { return field }
-
-  // The last composition is committed, and this one waits: `|`, `<ㅋ|>`, `ㅋ<ㅋ|>`.
-  if has_moved_on(@shown, field, composing) { return @shown }
-
-  // Only underlined text has changed, so it all waits.
-  if around(composing, field.text).fits(@committed.text, field.text) { return none }
-
-  // A word that stays selected holds no input: `<[cat]> dog`, `- <[cat]> dog`.
-  if composing == field.selection and @stays_selected(field) { return field }
-
-  @without_new_letters(field, composing, touched)
 }
 
 // Takes out the underlined letters that are new input. All the rest of the report is committed.
@@ -176,23 +170,20 @@ fn Tracker.with_piece_restored(self, field: Field) -> Field? {
   if selection.is_in(text) { Field.settled(text, selection) } else { none }
 }
 
-// Returns what keys have changed once this report is counted, if keys explain all of it.
-fn Tracker.touched_in(self, field: Field) -> Touched? {
-  if field.text == @shown.text { return @touched }
+// Returns what keys have changed once this report is counted, if keys explain all of it, and where
+// the last change left the selection.
+fn Tracker.after_keys_and_taps(self, field: Field) -> (Touched?, Span) {
+  if field.text != @shown.text { return (@touched_by(field), field.selection) }
 
+  // A tap only moves the selection. Some keyboards move the underline along with it, and that
+  // counts too if a key or a drag is waiting, since its place is already known.
+  is_tap = field.composing == @shown.composing or @as_last_edited(field) is not none
+  (@touched, if is_tap { @before_taps } else { field.selection })
+}
+
+// Adds the key that changed the text to the earlier ones, or returns none if no key did.
+fn Tracker.touched_by(self, field: Field) -> Touched? {
   if @touched is some(earlier) { return earlier.with_key(@shown, field) }
   is_first = @shown.text == @committed.text and @shown.selection == @committed.selection
   if is_first { Touched.by_one_key(@shown, field) } else { none }
-}
-
-// Returns where the last change left the selection, once a report that gives no edit is counted.
-fn Tracker.before_taps_with(self, field: Field) -> Span {
-  if @is_tap(field) { @before_taps } else { field.selection }
-}
-
-// Whether the report only moves the selection. Some keyboards move the underline along with it, and
-// that counts too if a key or a drag is waiting, since its place is already known.
-fn Tracker.is_tap(self, field: Field) -> Bool {
-  field.text == @shown.text
-    and (field.composing == @shown.composing or @as_last_edited(field) is not none)
 }

@@ -11,22 +11,22 @@ internal proof fn steps_ignore_taps(tapped: Tracker, waiting: Tracker, next: Fie
   require tapped.before_taps == waiting.before_taps and tapped.touched == waiting.touched
   require ignores_selection(tapped.shown, next) and ignores_selection(waiting.shown, next)
 
-  spec keys = waiting.touched_in(next)
+  spec keys = waiting.after_keys_and_taps(next).0
   claim tapped.key_elsewhere(next) is none and waiting.key_elsewhere(next) is none
-  claim tapped.touched_in(next) == keys
+  claim tapped.after_keys_and_taps(next).0 == keys
   claim tapped.with_change_beside(next) == waiting.with_change_beside(next)
 
-  spec settled = tapped.settled_part(next, keys)
-  spec other = waiting.settled_part(next, keys)
-  claim settled == other or (settled == tapped.shown and other == waiting.shown)
-  claim if settled is some(a) and other is some(b) {
+  spec settled = tapped.settled_in(next, keys)
+  spec other = waiting.settled_in(next, keys)
+  claim settled == other or (settled == :part(tapped.shown) and other == :part(waiting.shown))
+  claim if settled is :part(a) and other is :part(b) {
     tapped.edit_to(a, next, tapped.keys_behind(a, next, keys))
       == waiting.edit_to(b, next, waiting.keys_behind(b, next, keys))
   }
 
   prove my_word.verdict(tapped.committed.text, tapped.shown, next)
     == my_word.verdict(waiting.committed.text, waiting.shown, next)
-  prove if settled is some(a) and other is some(b) {
+  prove if settled is :part(a) and other is :part(b) {
     tapped.keys_behind(a, next, keys) == waiting.keys_behind(b, next, keys)
       and tapped.ends_composition(a, next) == waiting.ends_composition(b, next)
   }
